@@ -1,0 +1,23 @@
+# Notes
+
+## Open questions
+
+SPEC.md leaves these open. Each says what the program does today.
+
+1. **Is the cap in dollars per student, or a percentage?** Dollars per student, like the maximum loss.
+2. **Which students does "per student" count?** This year's, since last year's aren't among the inputs. So the floor and the cap apply to a school's whole grant: a school that has shrunk is still protected, and growth in enrollment counts as a gain.
+3. **What about a school that's new, or closed?** A new school needs a notional grant for last year, because with 0 its whole grant counts as a gain and is capped. A school with no students is refused, because it could never lose a dollar.
+4. **What if the budget covers the floors, but not a cap of zero?** The cap goes below zero, and becomes a common cut per student that stops at each school's floor.
+5. **What does "reproducible" mean?** That a school gets its exact grant from the published cap and its own figures, with no other school's. So the cap is solved with the rounding included, and spare dollars aren't handed out afterward to chosen schools.
+6. **Who states the reserve?** Both sides. The analyst may set one aside, and the report adds what couldn't be spent to it, and shows the two parts.
+7. **Is the shortfall measured before or after rounding?** After. Each floor is rounded up to a whole dollar, so the shortfall is the least that would have to be added to the budget.
+
+## Rules that must always hold
+
+1. The grants and the stated reserve add up to the budget exactly.
+2. No school gets less than its protected floor, even by a cent of rounding.
+3. Identical schools get identical grants.
+4. If the floors are unaffordable, no grants are made, and the exact shortfall is reported.
+5. The cap is as generous as the budget allows, so money isn't held back while a higher cap could spend it.
+6. The published cap reproduces every grant, and no cap with fewer decimals does.
+7. Entitlements are exact: nothing is rounded before the grant and its floor.
