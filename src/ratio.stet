@@ -1,0 +1,40 @@
+// The arithmetic of fractions, as the claims speak of it. None of this is built into the program.
+
+pub spec data Ratio { top: Int, bottom: Int } where bottom > 0
+
+pub spec fn whole(n: Int) -> Ratio { Ratio { top: n, bottom: 1 } }
+
+pub spec fn Ratio.negated(self) -> Ratio { Ratio { top: -@top, bottom: @bottom } }
+
+pub spec fn Ratio.plus(self, other: Ratio) -> Ratio {
+  Ratio { top: @top * other.bottom + other.top * @bottom, bottom: @bottom * other.bottom }
+}
+
+pub spec fn Ratio.minus(self, other: Ratio) -> Ratio { @plus(other.negated()) }
+
+pub spec fn Ratio.times(self, other: Ratio) -> Ratio {
+  Ratio { top: @top * other.top, bottom: @bottom * other.bottom }
+}
+
+pub spec fn Ratio.is_at_most(self, other: Ratio) -> Bool {
+  @top * other.bottom <= other.top * @bottom
+}
+
+// Unlike `==`, this is true of 1/2 and 2/4.
+pub spec fn Ratio.equals(self, other: Ratio) -> Bool {
+  @is_at_most(other) and other.is_at_most(self)
+}
+
+// The nearest whole number. A half goes up.
+pub spec fn Ratio.nearest(self) -> Int {
+  claim (2 * result - 1) * @bottom <= 2 * @top < (2 * result + 1) * @bottom
+
+  (2 * @top + @bottom).floor_div(2 * @bottom)
+}
+
+// The least whole number that isn't below it.
+pub spec fn Ratio.ceiling(self) -> Int {
+  claim (result - 1) * @bottom < @top <= result * @bottom
+
+  -(-@top).floor_div(@bottom)
+}
