@@ -1,7 +1,7 @@
 // Exact fractions of any size. A taper divides by a number of students, so decimals aren't enough.
 
 import big { Integer }
-import ./ratio { Ratio, whole }
+import ./ratio { Ratio, decimal, whole }
 
 // A fraction isn't kept in its lowest terms, so compare two with `is_below` or `equals`.
 pub data Fraction { top: Integer, bottom: Integer } where bottom.sign() > 0
@@ -18,6 +18,12 @@ pub fn Fraction.from_int(n: Int) -> Fraction {
   claim result.value() == whole(n)
 
   Fraction.of(Integer.from_int(n))
+}
+
+pub fn Fraction.decimal(units: Integer, places: Size) -> Fraction {
+  claim result.value() == decimal(units.value(), places)
+
+  Fraction { top: units, bottom: Integer.from_int(10).pow(places) }
 }
 
 pub fn Fraction.sign(self) -> Int {

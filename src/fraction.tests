@@ -1,4 +1,4 @@
-fn over(top: Int, bottom: Int) -> Fraction { Fraction.from_int(top).div(Fraction.from_int(bottom)) }
+import ./examples { over }
 
 test "arithmetic is exact" {
   expect over(1, 3).add(over(1, 6)).equals(over(1, 2))

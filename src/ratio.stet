@@ -1,8 +1,15 @@
 // The arithmetic of fractions, as the claims speak of it. None of this is built into the program.
 
+import big
+
 pub spec data Ratio { top: Int, bottom: Int } where bottom > 0
 
 pub spec fn whole(n: Int) -> Ratio { Ratio { top: n, bottom: 1 } }
+
+// The number whose digits are those of `units`, with the last `places` of them after the point.
+pub spec fn decimal(units: Int, places: Int) -> Ratio {
+  Ratio { top: units, bottom: big.power(10, places) }
+}
 
 pub spec fn Ratio.negated(self) -> Ratio { Ratio { top: -@top, bottom: @bottom } }
 

@@ -1,0 +1,59 @@
+// Reads and writes exact numbers.
+
+import big { Integer }
+import system
+import ./fraction { Fraction }
+
+// Reads a plain decimal, such as -12.50. It takes no exponent, since a spreadsheet that writes
+// 1.2E+07 has dropped digits.
+pub fn read(text: Str) -> Fraction? {
+  (whole, after_point) = text.cut('.')
+  decimals = after_point else ""
+  if not decimals.bytes.all(byte => byte.is_digit()) { return none }
+
+  units = try Integer.parse_decimal("{whole}{decimals}", system.no_limit)
+  Fraction.decimal(units, decimals.size)
+}
+
+// Writes a number with nothing lost, as 12.5 if its decimals end and otherwise as 38/3.
+pub fn exact(number: Fraction) -> Text {
+  if all_decimals(number) is some(text) { return text }
+
+  common = Fraction.of(number.top.magnitude.gcd(number.bottom.magnitude).to_integer())
+  "{Fraction.of(number.top).div(common).nearest()}/{Fraction.of(number.bottom).div(common).nearest()}"
+}
+
+// Writes a number for a person, as 1,234.5. If its decimals never end, it's cut off as 12.66…
+pub fn readable(number: Fraction) -> Text {
+  text = all_decimals(number) else "{first_decimals(number, 2).0}…"
+  text.with_commas()
+}
+
+// Like `readable`, but as -$1,234.50.
+pub fn dollars(amount: Fraction) -> Text {
+  if amount.sign() < 0 { return "-{dollars(amount.neg())}" }
+
+  text = readable(amount)
+  has_one_decimal = text.cut('.').1?.size == 1
+  if has_one_decimal { "${text}0" } else { "${text}" }
+}
+
+pub fn has_endless_decimals(number: Fraction) -> Bool { all_decimals(number) is none }
+
+// Returns none if the decimals never end.
+fn all_decimals(number: Fraction) -> Text? {
+  // Decimals that end need a place for each 2 or each 5 in the bottom, which has more bits than
+  // that.
+  (text, is_complete) = first_decimals(number, number.bottom.magnitude.bit_length())
+  if is_complete { text.without_trailing_zeros() } else { none }
+}
+
+// Returns the number cut off after `places` decimals, and whether that's all of it.
+fn first_decimals(number: Fraction, places: Size) -> (Text, Bool) {
+  scaled = number.top.abs().mul(Integer.from_int(10).pow(places))
+  division = scaled.div_rem_floor(number.bottom) else panic("a fraction's bottom is positive")
+  digits = division.quotient.decimal().pad_start(places + 1, '0')
+  point = digits.size - places
+  sign = if number.sign() < 0 { "-" } else { "" }
+  ("{sign}{digits[..point]}.{digits[point..]}", division.remainder.is_zero())
+}

@@ -1,0 +1,33 @@
+import ./examples { number, over }
+
+test "a plain decimal is read exactly" {
+  expect number("0.1").add(number("0.2")).equals(over(3, 10))
+  expect number("-.5").equals(over(-1, 2))
+  expect number("007.").equals(over(7, 1))
+}
+
+test "anything else is refused" {
+  expect read(each("", ".", "-", ".-5", "1.2.3", "1e3", "1.2E+07", "1,000", "$5", " 1", "1/2"))
+    is none
+}
+
+test "a decimal that's written reads back the same" (units: Int, places: u8) {
+  written = Fraction.decimal(Integer.from_int(units), places)
+  expect number(exact(written)).equals(written)
+}
+
+test "exact numbers" {
+  expect exact(over(1200, 1)) == "1200"
+  expect exact(over(0, 7)) == "0"
+  expect exact(over(-3, 3072)) == "-0.0009765625"
+  expect exact(over(-760, 60)) == "-38/3"
+}
+
+test "numbers for people" {
+  expect readable(number("1234.50")) == "1,234.5"
+  expect dollars(number("1234.5")) == "$1,234.50"
+  expect dollars(number("-1000000")) == "-$1,000,000"
+  expect dollars(number("0.12345")) == "$0.12345"
+  expect dollars(over(38_000, 3)) == "$12,666.66…"
+  expect dollars(over(-1, 3000)) == "-$0.00…"
+}
