@@ -6,6 +6,9 @@ import ./ratio { Ratio, decimal, whole }
 // A fraction isn't kept in its lowest terms, so compare two with `is_below` or `equals`.
 pub data Fraction { top: Integer, bottom: Integer } where bottom.sign() > 0
 
+pub type Quantity = Fraction where it.sign() >= 0, "can't be negative"
+pub type Positive = Fraction where it.sign() > 0
+
 pub spec fn Fraction.value(self) -> Ratio { Ratio { top: @top.value(), bottom: @bottom.value() } }
 
 pub fn Fraction.of(n: Integer) -> Fraction {

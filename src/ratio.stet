@@ -45,3 +45,25 @@ pub spec fn Ratio.ceiling(self) -> Int {
 
   -(-@top).floor_div(@bottom)
 }
+
+pub proof fn order_is_transitive(a: Ratio, b: Ratio, c: Ratio) {
+  claim if a.is_at_most(b) and b.is_at_most(c) { a.is_at_most(c) }
+}
+
+pub proof fn adding_keeps_order(start: Ratio, a: Ratio, b: Ratio) {
+  claim a.is_at_most(b) == start.plus(a).is_at_most(start.plus(b))
+
+  products_keep_order(a.top * b.bottom, b.top * a.bottom, start.bottom * start.bottom)
+}
+
+pub proof fn scaling_keeps_order(a: Ratio, b: Ratio, factor: Ratio) {
+  require factor.top > 0
+  claim a.is_at_most(b) == a.times(factor).is_at_most(b.times(factor))
+
+  products_keep_order(a.top * b.bottom, b.top * a.bottom, factor.top * factor.bottom)
+}
+
+proof fn products_keep_order(a: Int, b: Int, factor: Int) {
+  require factor > 0
+  claim (a <= b) == (a * factor <= b * factor)
+}

@@ -1,0 +1,32 @@
+import ./examples { number, over }
+
+fn small_school_allowance() -> Allowance {
+  Allowance { amount: number("150000"), full_up_to: number("15"), none_from: number("300") }
+}
+
+test "an allowance is full, then tapers, then ends" {
+  allowance = small_school_allowance()
+  expect allowance.due(number(each("0.1", "15"))).equals(number("150000"))
+  expect allowance.due(number("157.5")).equals(number("75000"))
+  expect allowance.due(number("299")).equals(over(10_000, 19))
+  expect allowance.due(number(each("300", "5000"))).sign() == 0
+}
+
+test "an entitlement adds the weighted groups to the allowance, and rounds nothing" {
+  var school = School {
+    name: "Banksia",
+    students: number("100"),
+    groups: [
+      Group { name: "primary", students: number("100"), weight: number("1") },
+      Group { name: "low_ses", students: number("10.1"), weight: number("0.125") },
+    ],
+    allowance: none,
+    last_year_grant: number("0"),
+  }
+
+  weighted = number("911463.7625")
+  expect school.entitlement(number("9001")).equals(weighted)
+
+  school.allowance = small_school_allowance()
+  expect school.entitlement(number("9001")).equals(weighted.add(over(2_000_000, 19)))
+}
