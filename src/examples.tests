@@ -1,10 +1,26 @@
 // Short ways for the tests to make values.
 
+import ./formula { School }
 import ./fraction { Fraction }
 import ./numerals
+import ./position { Position }
 
 pub fn number(text: Str) -> Fraction { numerals.read(text) else panic("that's a number") }
 
 pub fn over(top: Int, bottom: Int) -> Fraction {
   Fraction.from_int(top).div(Fraction.from_int(bottom))
+}
+
+pub fn school(students: Str, last_year_grant: Str) -> School {
+  School {
+    name: "A school",
+    students: number(students),
+    groups: [],
+    allowance: none,
+    last_year_grant: number(last_year_grant),
+  }
+}
+
+pub fn position(students: Str, last_year: Str, entitlement: Str, max_loss: Str = "10") -> Position {
+  Position(school(students, last_year), number(entitlement), number(max_loss))
 }

@@ -11,6 +11,9 @@ pub spec fn decimal(units: Int, places: Int) -> Ratio {
   Ratio { top: units, bottom: big.power(10, places) }
 }
 
+// The least number that rounds to `n`.
+pub spec fn half_below(n: Int) -> Ratio { Ratio { top: 2 * n - 1, bottom: 2 } }
+
 pub spec fn Ratio.negated(self) -> Ratio { Ratio { top: -@top, bottom: @bottom } }
 
 pub spec fn Ratio.plus(self, other: Ratio) -> Ratio {
@@ -66,4 +69,21 @@ pub proof fn scaling_keeps_order(a: Ratio, b: Ratio, factor: Ratio) {
 proof fn products_keep_order(a: Int, b: Int, factor: Int) {
   require factor > 0
   claim (a <= b) == (a * factor <= b * factor)
+}
+
+pub proof fn nearest_keeps_order(a: Ratio, b: Ratio) {
+  claim if a.is_at_most(b) { a.nearest() <= b.nearest() }
+
+  order_is_transitive(half_below(a.nearest()), a, b)
+  nearest_reaches(b, a.nearest())
+}
+
+pub proof fn nearest_reaches(a: Ratio, n: Int) {
+  claim (a.nearest() >= n) == half_below(n).is_at_most(a)
+}
+
+pub proof fn ceiling_keeps_order(a: Ratio, b: Ratio) {
+  claim if a.is_at_most(b) { a.ceiling() <= b.ceiling() }
+
+  order_is_transitive(a, b, whole(b.ceiling()))
 }

@@ -1,0 +1,92 @@
+// The rule that gives one school its grant under a cap. It looks at no other school, which is why
+// identical schools get identical grants, and why each can check its own from the published cap.
+
+import big { Integer }
+import ./formula { School }
+import ./fraction { Fraction, Positive, Quantity }
+import ./ratio { Ratio, whole }
+
+// Where a school stands between last year's grant and the new formula.
+pub type Position {
+  pub readonly students: Positive,
+  pub readonly last_year_grant: Quantity,
+  pub readonly entitlement: Fraction,
+  pub readonly rounded_entitlement: Integer,
+  pub readonly after_max_loss: Fraction,
+  pub readonly floor: Integer,
+}
+  claim @rounded_entitlement.value() == @entitlement.value().nearest()
+  claim @floor.value() == max(@after_max_loss.value().ceiling(), 0)
+
+pub fn Position.new(school: School, entitlement: Fraction, max_loss: Quantity) -> Position {
+  claim result.students == school.students and result.last_year_grant == school.last_year_grant
+  claim result.entitlement == entitlement
+  claim result.after_max_loss.value() == result.moved_by(max_loss.value().negated())
+
+  after_max_loss = school.last_year_grant.add(max_loss.neg().mul(school.students))
+  Position {
+    students: school.students,
+    last_year_grant: school.last_year_grant,
+    entitlement,
+    rounded_entitlement: entitlement.nearest(),
+    after_max_loss,
+    floor: larger(after_max_loss.ceiling(), Integer.from_int(0)),
+  }
+}
+
+// Last year's grant, changed by so many dollars for each student.
+pub spec fn Position.moved_by(self, per_student: Ratio) -> Ratio {
+  @last_year_grant.value().plus(per_student.times(@students.value()))
+}
+
+pub spec fn Position.due_under(self, cap: Ratio) -> Int {
+  max(@floor.value(), min(@entitlement.value().nearest(), @moved_by(cap).nearest()))
+}
+
+pub spec fn Position.due_uncapped(self) -> Int {
+  max(@floor.value(), @entitlement.value().nearest())
+}
+
+pub fn Position.capped_amount(self, cap: Fraction) -> Fraction {
+  claim result.value() == @moved_by(cap.value())
+
+  @last_year_grant.add(cap.mul(@students))
+}
+
+pub fn Position.grant_under(self, cap: Fraction) -> Integer {
+  claim result.value() == @due_under(cap.value())
+
+  // Rounding never takes a school past its maximum loss, or asks it to pay.
+  claim @after_max_loss.value().is_at_most(whole(result.value())) and result.value() >= 0
+
+  larger(@floor, smaller(@rounded_entitlement, @capped_amount(cap).nearest()))
+}
+
+pub fn Position.uncapped_grant(self) -> Integer {
+  claim result.value() == @due_uncapped()
+
+  larger(@floor, @rounded_entitlement)
+}
+
+fn larger(take a: Integer, take b: Integer) -> Integer {
+  if a.compare(b) < 0 { b } else { a }
+}
+
+fn smaller(take a: Integer, take b: Integer) -> Integer {
+  if a.compare(b) < 0 { a } else { b }
+}
+
+pub proof fn Position.higher_cap_never_pays_less(self, low: Ratio, high: Ratio) {
+  claim if low.is_at_most(high) { @due_under(low) <= @due_under(high) }
+
+  @move_keeps_order(low, high)
+  ratio.nearest_keeps_order(@moved_by(low), @moved_by(high))
+}
+
+proof fn Position.move_keeps_order(self, a: Ratio, b: Ratio) {
+  claim a.is_at_most(b) == @moved_by(a).is_at_most(@moved_by(b))
+
+  students = @students.value()
+  ratio.scaling_keeps_order(a, b, students)
+  ratio.adding_keeps_order(@last_year_grant.value(), a.times(students), b.times(students))
+}

@@ -1,0 +1,32 @@
+import ./examples { number, position }
+
+fn Position.grant(self, cap: Str) -> Int? { @grant_under(number(cap)).to_int() }
+
+test "a gain stops at the cap, or at the entitlement if that's less" {
+  gainer = position("100", last_year: "50000", entitlement: "60000.50")
+  expect gainer.grant("25") == 52_500
+  expect gainer.grant("25.0049") == 52_500
+  expect gainer.grant("25.005") == 52_501
+  expect gainer.grant("500") == 60_001
+  expect gainer.uncapped_grant().to_int() == 60_001
+}
+
+test "a loss stops at the floor, which is rounded up" {
+  loser = position("99.9", last_year: "50000.01", entitlement: "40000")
+  expect loser.grant(each("-500", "0", "500")) == 49_002
+  expect loser.uncapped_grant().to_int() == 49_002
+}
+
+test "an entitlement just above the floor isn't rounded down through it" {
+  expect position("10", last_year: "1000.10", entitlement: "900.20").grant("0") == 901
+}
+
+test "a cap below zero is a cut that stops at the floor" {
+  gainer = position("100", last_year: "50000", entitlement: "60000")
+  expect gainer.grant("-4") == 49_600
+  expect gainer.grant("-40") == 49_000
+}
+
+test "a floor is never below zero" {
+  expect position("100", last_year: "5", entitlement: "0").grant("-40") == 0
+}
