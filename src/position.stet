@@ -4,7 +4,7 @@
 import big { Integer }
 import ./formula { School }
 import ./fraction { Fraction, Positive, Quantity }
-import ./ratio { Ratio, whole }
+import ./ratio { Ratio, half_below, whole }
 
 // Where a school stands between last year's grant and the new formula.
 pub type Position {
@@ -68,6 +68,39 @@ pub fn Position.uncapped_grant(self) -> Integer {
   larger(@floor, @rounded_entitlement)
 }
 
+// Says that the school's grant under `cap` doesn't rise before `limit`, or by more than a dollar at
+// it.
+pub spec fn Position.holds_until(self, cap: Ratio, limit: Ratio) -> Bool {
+  @due_under(cap) == @due_uncapped() or @moved_by(limit).is_at_most(half_below(@due_under(cap) + 1))
+}
+
+// Returns the lowest cap that pays the school more than `cap` does, or none if no cap would.
+pub fn Position.next_rise(self, cap: Fraction) -> Fraction? {
+  claim (result is none) == (@due_under(cap.value()) == @due_uncapped())
+  claim if result is some(rise) { @holds_until(cap.value(), rise.value()) }
+
+  grant = @grant_under(cap)
+  if grant.compare(@rounded_entitlement) >= 0 { return none }
+
+  @cap_for(Fraction { top: grant.mul_int(2).add_int(1), bottom: Integer.from_int(2) })
+}
+
+// Returns the cap at which the school's capped amount is `amount`.
+pub fn Position.cap_for(self, amount: Fraction) -> Fraction {
+  claim @moved_by(result.value()).is_at_most(amount.value())
+
+  gain = amount.sub(@last_year_grant)
+  cap = gain.div(@students)
+  spec last_year = @last_year_grant.value()
+  proof ratio.adding_keeps_order(last_year, cap.value().times(@students.value()), gain.value())
+  proof ratio.order_is_transitive(
+    @moved_by(cap.value()),
+    last_year.plus(gain.value()),
+    amount.value(),
+  )
+  cap
+}
+
 fn larger(take a: Integer, take b: Integer) -> Integer {
   if a.compare(b) < 0 { b } else { a }
 }
@@ -81,6 +114,21 @@ pub proof fn Position.higher_cap_never_pays_less(self, low: Ratio, high: Ratio) 
 
   @move_keeps_order(low, high)
   ratio.nearest_keeps_order(@moved_by(low), @moved_by(high))
+}
+
+pub proof fn Position.holds_below_limit(self, cap: Ratio, limit: Ratio, lower: Ratio) {
+  require @holds_until(cap, limit), lower.is_at_most(limit)
+  claim @holds_until(cap, lower)
+  claim @due_under(lower) <= @due_under(cap) + if limit.is_at_most(lower) { 1 } else { 0 }
+
+  next = @due_under(cap) + 1
+  @move_keeps_order(lower, limit)
+  @move_keeps_order(limit, lower)
+  ratio.order_is_transitive(@moved_by(lower), @moved_by(limit), half_below(next))
+  ratio.order_is_transitive(@moved_by(limit), half_below(next), @moved_by(lower))
+  ratio.order_is_transitive(half_below(next + 1), @moved_by(lower), half_below(next))
+  ratio.nearest_reaches(@moved_by(lower), next)
+  ratio.nearest_reaches(@moved_by(lower), next + 1)
 }
 
 proof fn Position.move_keeps_order(self, a: Ratio, b: Ratio) {

@@ -30,3 +30,10 @@ test "a cap below zero is a cut that stops at the floor" {
 test "a floor is never below zero" {
   expect position("100", last_year: "5", entitlement: "0").grant("-40") == 0
 }
+
+test "a grant next rises where the capped amount reaches the half dollar above it" {
+  gainer = position("100", last_year: "50000", entitlement: "60000")
+  expect gainer.next_rise(number("25"))?.equals(number("25.005")) == true
+  expect gainer.next_rise(number("-40"))?.equals(number("-9.995")) == true
+  expect gainer.next_rise(number("99.995")) is none
+}

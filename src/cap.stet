@@ -1,0 +1,125 @@
+// Finds the common cap on gains, in dollars per student.
+//
+// Grants are whole dollars, so their cost climbs in steps as the cap rises. The search is for the
+// first step that the budget can't pay for.
+
+import big { Integer }
+import ./fraction { Fraction }
+import ./position { Position }
+import ./ratio { Ratio }
+
+pub spec fn cost_under(positions: [Position], cap: Ratio) -> Int {
+  positions.sum(position => position.due_under(cap))
+}
+
+pub fn cost(positions: [Position], cap: Fraction) -> Integer {
+  claim result.value() == cost_under(positions, cap.value())
+
+  var total = Integer.from_int(0)
+  for at, position in positions {
+    invariant total.value() == cost_under(positions[..at], cap.value())
+
+    total = total.add(position.grant_under(cap))
+  }
+
+  total
+}
+
+// The lowest cap that's unaffordable, and what the caps just below it cost.
+pub data Limit { cap: Fraction, cost_below: Integer }
+
+pub spec fn is_limit(limit: Limit, positions: [Position], available: Int) -> Bool {
+  spent = limit.cost_below.value()
+  spent <= available < cost_under(positions, limit.cap.value()) <= spent + positions.size
+    and every cap: Fraction {
+      limit.cap.value().is_at_most(cap.value()) or cost_under(positions, cap.value()) <= spent
+    }
+}
+
+// There has to be a limit, so `available` mustn't pay for the uncapped grants.
+pub fn find_limit(positions: [Position], available: Integer, affordable_cap: Fraction) -> Limit {
+  proved require cost_under(positions, affordable_cap.value()) <= available.value()
+  claim is_limit(result, positions, available.value())
+
+  var low = affordable_cap, high = cap_that_holds_nobody_back(positions)
+  loop {
+    invariant cost_under(positions, low.value()) <= available.value()
+
+    rise = next_rise(positions, low) else panic("the uncapped grants are unaffordable")
+    if cost(positions, rise).compare(available) > 0 {
+      proof cost_holds_below_limit(positions, low.value(), rise.value(), rise.value())
+      prove every cap: Fraction {
+        rise.value().is_at_most(cap.value())
+          or cost_under(positions, cap.value()) <= cost_under(positions, low.value())
+      } by {
+        cost_holds_below_limit(positions, low.value(), rise.value(), cap.value())
+      }
+
+      return Limit { cap: rise, cost_below: cost(positions, low) }
+    }
+
+    // Taking one step at a time would get there too, but only after a step for each dollar.
+    middle = rise.add(high).div(Fraction.from_int(2))
+    if cost(positions, middle).compare(available) > 0 {
+      (low, high) = (rise, middle)
+    } else {
+      low = middle
+    }
+  }
+}
+
+fn cap_that_holds_nobody_back(positions: [Position]) -> Fraction {
+  var highest = Fraction.from_int(0)
+  for position in positions {
+    needed = position.cap_for(position.entitlement)
+    if highest.is_below(needed) { highest = needed }
+  }
+
+  highest
+}
+
+// Returns the lowest cap that pays any school more than `cap` does, or none if no cap would.
+fn next_rise(positions: [Position], cap: Fraction) -> Fraction? {
+  claim if result is some(rise) { all_hold_until(positions, cap.value(), rise.value()) }
+
+  var lowest: Fraction? = none
+  for at, position in positions {
+    invariant if lowest is some(so_far) {
+      all_hold_until(positions[..at], cap.value(), so_far.value())
+    } else {
+      every done in positions[..at] { done.due_under(cap.value()) == done.due_uncapped() }
+    }
+
+    rise = position.next_rise(cap) else continue
+    if lowest is some(so_far) {
+      if not rise.is_below(so_far) {
+        proof position.holds_below_limit(cap.value(), rise.value(), so_far.value())
+        continue
+      }
+
+      proof cost_holds_below_limit(positions[..at], cap.value(), so_far.value(), rise.value())
+    }
+
+    lowest = rise
+  }
+
+  lowest
+}
+
+spec fn all_hold_until(positions: [Position], cap: Ratio, limit: Ratio) -> Bool {
+  every position in positions { position.holds_until(cap, limit) }
+}
+
+proof fn cost_holds_below_limit(positions: [Position], cap: Ratio, limit: Ratio, lower: Ratio) {
+  require all_hold_until(positions, cap, limit)
+  claim if lower.is_at_most(limit) { all_hold_until(positions, cap, lower) }
+  claim if lower.is_at_most(limit) {
+    cost_under(positions, lower)
+      <= cost_under(positions, cap) + if limit.is_at_most(lower) { positions.size } else { 0 }
+  }
+
+  if lower.is_at_most(limit) and positions.last() is some(last) {
+    last.holds_below_limit(cap, limit, lower)
+    cost_holds_below_limit(positions[..positions.size - 1], cap, limit, lower)
+  }
+}
