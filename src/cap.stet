@@ -123,3 +123,12 @@ proof fn cost_holds_below_limit(positions: [Position], cap: Ratio, limit: Ratio,
     cost_holds_below_limit(positions[..positions.size - 1], cap, limit, lower)
   }
 }
+
+pub proof fn cost_keeps_order(positions: [Position], low: Ratio, high: Ratio) {
+  claim if low.is_at_most(high) { cost_under(positions, low) <= cost_under(positions, high) }
+
+  if positions.last() is some(last) {
+    last.higher_cap_never_pays_less(low, high)
+    cost_keeps_order(positions[..positions.size - 1], low, high)
+  }
+}

@@ -1,0 +1,64 @@
+// Chooses the cap to publish: the shortest decimal that pays out all that the budget can.
+
+import big { Integer }
+import ./cap { Limit, cost, cost_under, is_limit }
+import ./fraction { Fraction }
+import ./position { Position }
+import ./ratio { Ratio, decimal }
+
+// 12.75 has 1275 units and 2 places.
+pub data PublishedCap { units: Integer, places: Size }
+
+pub spec fn PublishedCap.value(self) -> Ratio { decimal(@units.value(), @places) }
+
+pub fn PublishedCap.per_student(self) -> Fraction {
+  claim result.value() == @value()
+
+  Fraction.decimal(@units, @places)
+}
+
+// Says that no cap with this many decimals makes the grants add up to `total`.
+pub spec fn is_too_few(places: Int, positions: [Position], total: Int) -> Bool {
+  every units: Integer {
+    cost_under(positions, decimal(units.value(), places)) != total
+  }
+}
+
+pub fn shortest_cap(positions: [Position], limit: Limit) -> PublishedCap {
+  spec spent = limit.cost_below.value()
+  proved require is_limit(limit, positions, spent)
+  claim cost_under(positions, result.value()) == spent
+  claim every fewer in 0..result.places { is_too_few(fewer, positions, spent) }
+
+  // The caps that cost this much are a range that ends at the limit, so enough places reach into
+  // it.
+  var places: Size = 0
+  loop {
+    invariant every fewer in 0..places { is_too_few(fewer, positions, spent) }
+
+    candidate = just_below(limit.cap, places)
+    if cost(positions, candidate.per_student()).compare(limit.cost_below) == 0 { return candidate }
+
+    prove every units: Integer {
+      cost_under(positions, decimal(units.value(), places)) != spent
+    } by {
+      other = decimal(units.value(), places)
+      cap.cost_keeps_order(positions, other, candidate.value())
+      cap.cost_keeps_order(positions, limit.cap.value(), other)
+    }
+
+    places += 1
+  }
+}
+
+// Returns the highest cap with this many places that's less than `limit`.
+fn just_below(limit: Fraction, places: Size) -> PublishedCap {
+  claim result.places == places and not limit.value().is_at_most(result.value())
+  claim every units: Integer {
+    decimal(units.value(), places).is_at_most(result.value())
+      or limit.value().is_at_most(decimal(units.value(), places))
+  }
+
+  scale = Fraction.of(Integer.from_int(10).pow(places))
+  PublishedCap { units: limit.mul(scale).ceiling().sub_int(1), places }
+}
