@@ -47,6 +47,13 @@ pub spec fn Position.due_uncapped(self) -> Int {
   max(@floor.value(), @entitlement.value().nearest())
 }
 
+// Says that two schools have the same figures, however those are written.
+pub spec fn Position.is_like(self, other: Position) -> Bool {
+  @students.value().equals(other.students.value())
+    and @last_year_grant.value().equals(other.last_year_grant.value())
+    and @entitlement.value().equals(other.entitlement.value())
+}
+
 pub fn Position.capped_amount(self, cap: Fraction) -> Fraction {
   claim result.value() == @moved_by(cap.value())
 
@@ -137,4 +144,33 @@ proof fn Position.move_keeps_order(self, a: Ratio, b: Ratio) {
   students = @students.value()
   ratio.scaling_keeps_order(a, b, students)
   ratio.adding_keeps_order(@last_year_grant.value(), a.times(students), b.times(students))
+}
+
+pub proof fn Position.likes_are_paid_alike(self, other: Position, worst: Ratio, cap: Ratio) {
+  require @after_max_loss.value() == @moved_by(worst)
+  require other.after_max_loss.value() == other.moved_by(worst)
+  claim if @is_like(other) {
+    @due_under(cap) == other.due_under(cap) and @due_uncapped() == other.due_uncapped()
+  }
+
+  if @is_like(other) {
+    @likes_move_alike(other, worst)
+    @likes_move_alike(other, cap)
+    ratio.equals_round_alike(@moved_by(worst), other.moved_by(worst))
+    ratio.equals_round_alike(@moved_by(cap), other.moved_by(cap))
+    ratio.equals_round_alike(@entitlement.value(), other.entitlement.value())
+  }
+}
+
+proof fn Position.likes_move_alike(self, other: Position, per_student: Ratio) {
+  require @is_like(other)
+  claim @moved_by(per_student).equals(other.moved_by(per_student))
+
+  ratio.equal_products(per_student, @students.value(), other.students.value())
+  ratio.equal_sums(
+    @last_year_grant.value(),
+    other.last_year_grant.value(),
+    per_student.times(@students.value()),
+    per_student.times(other.students.value()),
+  )
 }

@@ -1,0 +1,208 @@
+// Fits the grants to the budget.
+
+import big { Integer }
+import ./cap { cost_under }
+import ./formula { School }
+import ./fraction { Fraction, Quantity }
+import ./position { Position }
+import ./publish { PublishedCap }
+import ./ratio { whole }
+
+pub data Terms {
+  budget_cents: Integer,
+  set_aside_cents: Integer,
+  max_loss_per_student: Quantity,
+  base_per_student: Quantity,
+}
+
+// The grants are whole dollars, in the order of the schools. The reserve is what was set aside, and
+// what couldn't be spent. There's no cap if the budget pays for every entitlement and floor.
+pub data Allocation { grants: List<Integer>, reserve_cents: Integer, cap: Cap? }
+
+// `limit` is the lowest cap that's unaffordable.
+pub data Cap { published: PublishedCap, limit: Fraction }
+
+pub data Shortfall { cents: Integer }
+
+pub spec fn Terms.applies_to(self, position: Position) -> Bool {
+  position.after_max_loss.value() == position.moved_by(@max_loss_per_student.value().negated())
+}
+
+pub fn positions_of(schools: [School], terms: Terms) -> List<Position> {
+  claim result.size == schools.size
+  claim every at, position in result {
+    terms.applies_to(position)
+      and position.students == schools[at].students
+      and position.last_year_grant == schools[at].last_year_grant
+  }
+
+  schools.map(school => {
+    Position(school, school.entitlement(terms.base_per_student), terms.max_loss_per_student)
+  })
+}
+
+pub fn allocate(positions: [Position], terms: Terms) -> Allocation {
+  proved require every position in positions { terms.applies_to(position) }
+  spec budget = terms.budget_cents.value()
+  spec spendable = budget - terms.set_aside_cents.value()
+  spec floors = 100 * positions.sum(position => position.floor.value())
+  spec uncapped = 100 * positions.sum(position => position.due_uncapped())
+
+  // It fails just when the floors are unaffordable, and with the exact shortfall.
+  claim if floors > spendable {
+    fails Shortfall { cents } and cents.value() == floors - spendable
+  } else {
+    succeeds
+  }
+
+  // The grants and the reserve add up to the budget, and what was set aside isn't spent.
+  claim if succeeds {
+    100 * result.total() + result.reserve_cents.value() == budget
+  }
+
+  claim if succeeds { 100 * result.total() <= spendable }
+
+  // Each grant follows from the published cap, and there's a cap only if one is needed.
+  claim if succeeds { result.follows_its_cap(positions) }
+  claim if succeeds { (result.cap is none) == (uncapped <= spendable) }
+
+  // No cap spends more of the budget, and none with fewer decimals spends as much.
+  claim if succeeds and result.cap is some(chosen) {
+    every other: Fraction {
+      if chosen.limit.value().is_at_most(other.value()) {
+        100 * cost_under(positions, other.value()) > spendable
+      } else {
+        cost_under(positions, other.value()) <= result.total()
+      }
+    }
+  }
+
+  claim if succeeds and result.cap is some(chosen) {
+    every fewer in 0..chosen.published.places {
+      publish.is_too_few(fewer, positions, result.total())
+    }
+  }
+
+  // While a cap holds schools back, less than a dollar for each school is left unspent.
+  claim if succeeds and result.cap is not none {
+    spendable - 100 * result.total() < 100 * positions.size
+  }
+
+  // No school loses more than the maximum for each student, or is asked to pay.
+  claim if succeeds {
+    every at, position in positions {
+      position.moved_by(terms.max_loss_per_student.value().negated())
+          .is_at_most(whole(result.grants[at].value()))
+        and result.grants[at].value() >= 0
+    }
+  }
+
+  // Identical schools get identical grants.
+  claim if succeeds { result.pays_likes_alike(positions) }
+
+  spendable_cents = terms.budget_cents.sub(terms.set_aside_cents)
+
+  // This cap leaves every school on its floor.
+  lowest_cap = terms.max_loss_per_student.neg()
+  proof floors_are_cheapest(positions, terms)
+  missing_cents = cap.cost(positions, lowest_cap).mul_int(100).sub(spendable_cents)
+  if missing_cents.sign() > 0 { fail Shortfall { cents: missing_cents } }
+
+  available = spendable_cents.div_rounded(Integer.from_int(100), :floor) else panic("100 isn't 0")
+  uncapped_grants = positions.map(position => position.uncapped_grant())
+  proof totals_agree(positions, uncapped_grants, position => position.due_uncapped())
+  if sum(uncapped_grants).compare(available) <= 0 {
+    uncapped_allocation = settle(uncapped_grants, none, terms)
+    proof one_rule_pays_likes_alike(uncapped_allocation, positions, terms)
+    return uncapped_allocation
+  }
+
+  limit = cap.find_limit(positions, available, lowest_cap)
+  published = publish.shortest_cap(positions, limit)
+  per_student = published.per_student()
+  grants = positions.map(position => position.grant_under(per_student))
+  proof totals_agree(positions, grants, position => position.due_under(published.value()))
+  prove every other: Fraction {
+    if limit.cap.value().is_at_most(other.value()) {
+      cost_under(positions, other.value()) > available.value()
+    }
+  } by {
+    cap.cost_keeps_order(positions, limit.cap.value(), other.value())
+  }
+
+  allocation = settle(grants, Cap { published, limit: limit.cap }, terms)
+  proof one_rule_pays_likes_alike(allocation, positions, terms)
+  allocation
+}
+
+fn settle(take grants: List<Integer>, take chosen: Cap?, terms: Terms) -> Allocation {
+  reserve_cents = terms.budget_cents.sub(sum(grants).mul_int(100))
+  Allocation { grants, reserve_cents, cap: chosen }
+}
+
+pub fn sum(amounts: [Integer]) -> Integer {
+  claim result.value() == amounts.sum(amount => amount.value())
+
+  var total = Integer.from_int(0)
+  for at, amount in amounts {
+    invariant total.value() == amounts[..at].sum(done => done.value())
+
+    total = total.add(amount)
+  }
+
+  total
+}
+
+pub spec fn Allocation.total(self) -> Int { @grants.sum(grant => grant.value()) }
+
+pub spec fn Allocation.follows_its_cap(self, positions: [Position]) -> Bool {
+  @grants.size == positions.size and every at, position in positions {
+    @grants[at].value()
+      == if @cap is some(chosen) {
+        position.due_under(chosen.published.value())
+      } else {
+        position.due_uncapped()
+      }
+  }
+}
+
+pub spec fn Allocation.pays_likes_alike(self, positions: [Position]) -> Bool {
+  @grants.size == positions.size and every a, first in positions {
+    every b, second in positions {
+      if first.is_like(second) { @grants[a].value() == @grants[b].value() }
+    }
+  }
+}
+
+proof fn one_rule_pays_likes_alike(allocation: Allocation, positions: [Position], terms: Terms) {
+  require every position in positions { terms.applies_to(position) }
+  require allocation.follows_its_cap(positions)
+  claim allocation.pays_likes_alike(positions)
+
+  worst = terms.max_loss_per_student.value().negated()
+  common = if allocation.cap is some(chosen) { chosen.published.value() } else { worst }
+  prove every a, first in positions {
+    every b, second in positions {
+      if first.is_like(second) { allocation.grants[a].value() == allocation.grants[b].value() }
+    }
+  } by {
+    first.likes_are_paid_alike(second, worst, common)
+  }
+}
+
+proof fn floors_are_cheapest(positions: [Position], terms: Terms) {
+  require every position in positions { terms.applies_to(position) }
+  claim cost_under(positions, terms.max_loss_per_student.value().negated())
+    == positions.sum(position => position.floor.value())
+
+  if positions.last() is some(last) {
+    ratio.nearest_is_at_most_ceiling(last.after_max_loss.value())
+    floors_are_cheapest(positions[..positions.size - 1], terms)
+  }
+}
+
+proof fn totals_agree(positions: [Position], grants: [Integer], due: fn(Position) -> Int) {
+  require grants.size == positions.size
+  require every at, position in positions { grants[at].value() == due(position) }
+  claim grants.sum(grant => grant.value()) == positions.sum(due)
+}

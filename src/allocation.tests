@@ -1,0 +1,56 @@
+import ./examples { number, position }
+
+fn terms(budget_cents: Int, set_aside_cents: Int = 0) -> Terms {
+  Terms {
+    budget_cents: Integer.from_int(budget_cents),
+    set_aside_cents: Integer.from_int(set_aside_cents),
+    max_loss_per_student: number("10"),
+    base_per_student: number("1"),
+  }
+}
+
+// Returns the grants, the reserve in cents, and whether there's a cap.
+fn outcome(positions: [Position], given: Terms) -> Text {
+  allocation = allocate(positions, given) catch shortfall { return "{shortfall.cents} cents short" }
+  "{allocation.grants} {allocation.reserve_cents} {if allocation.cap is none { "uncapped" } else { "capped" }}"
+}
+
+// The floors are $970, $1,930 and $2,901.
+fn two_gainers_and_a_loser() -> List<Position> {
+  [
+    position("3", last_year: "1000", entitlement: "1600"),
+    position("7", last_year: "2000", entitlement: "3000"),
+    position("10", last_year: "3000.01", entitlement: "2000"),
+  ]
+}
+
+test "the gainers pay for the loser's protection" {
+  expect outcome(two_gainers_and_a_loser(), terms(600_100)) == "[1030, 2070, 2901] 0 capped"
+}
+
+test "what's set aside, and any odd cents, stay in the reserve" {
+  expect outcome(two_gainers_and_a_loser(), terms(610_199, set_aside_cents: 10_050))
+    == "[1030, 2070, 2901] 10099 capped"
+}
+
+test "there's no cap once everything is affordable" {
+  schools = two_gainers_and_a_loser()
+  expect outcome(schools, terms(750_099)) == "[1599, 3000, 2901] 99 capped"
+  expect outcome(schools, terms(750_100)) == "[1600, 3000, 2901] 0 uncapped"
+  expect outcome(schools, terms(900_000)) == "[1600, 3000, 2901] 149900 uncapped"
+  expect outcome([], terms(500)) == "[] 500 uncapped"
+}
+
+test "the shortfall is the least that makes the floors affordable" {
+  schools = two_gainers_and_a_loser()
+  expect outcome(schools, terms(0)) == "580100 cents short"
+  expect outcome(schools, terms(580_099)) == "1 cents short"
+  expect outcome(schools, terms(580_100, set_aside_cents: 7)) == "7 cents short"
+  expect outcome(schools, terms(580_100)) == "[970, 1930, 2901] 0 capped"
+}
+
+test "a dollar that identical schools can't share goes to the reserve" {
+  first = position("10", last_year: "1000", entitlement: "2000")
+  second = position("10.00", last_year: "1000.0", entitlement: "2000.000")
+  expect outcome([first, second], terms(220_100)) == "[1100, 1100] 100 capped"
+}
