@@ -1,4 +1,5 @@
-import ./examples { number, position }
+import ./examples { number, over, position }
+import ./model { Answer, Cents, LossCents, Sketch }
 
 fn terms(budget_cents: Int, set_aside_cents: Int = 0) -> Terms {
   Terms {
@@ -53,4 +54,54 @@ test "a dollar that identical schools can't share goes to the reserve" {
   first = position("10", last_year: "1000", entitlement: "2000")
   second = position("10.00", last_year: "1000.0", entitlement: "2000.000")
   expect outcome([first, second], terms(220_100)) == "[1100, 1100] 100 capped"
+}
+
+fn answer(sketches: [Sketch], loss_cents: Int, budget_cents: Int, set_aside_cents: Int) -> Answer {
+  given = Terms {
+    ..terms(budget_cents, set_aside_cents),
+    max_loss_per_student: over(loss_cents, 100),
+  }
+
+  schools = sketches.map(sketch => School {
+    name: "A school",
+    students: over(sketch.student_tenths, 10),
+    groups: [
+      formula.Group {
+        name: "all",
+        students: number("1"),
+        weight: over(sketch.entitlement_cents, 100),
+      },
+    ],
+    allowance: none,
+    last_year_grant: over(sketch.last_year_cents, 100),
+  })
+
+  allocation = allocate(positions_of(schools, given), given) catch shortfall {
+    return :short_by(small(shortfall.cents))
+  }
+
+  :paid(
+    allocation.grants.map(grant => small(grant)),
+    small(allocation.reserve_cents),
+    allocation.cap.map(chosen => Int(chosen.published.places)),
+  )
+}
+
+fn small(n: Integer) -> Int { n.to_int() else panic("the model's numbers are small") }
+
+type Percent = Int where 0 <= it <= 100
+
+test "it agrees with handing out a dollar at a time" (
+  sketches: List<Sketch>,
+  loss_cents: LossCents,
+  set_aside_cents: Cents,
+  generosity: Percent,
+) {
+  // The budget runs from a dollar under the floors to a dollar over the uncapped grants.
+  floors = sketches.sum(sketch => sketch.floor(loss_cents))
+  uncapped = sketches.sum(sketch => max(sketch.floor(loss_cents), sketch.rounded_entitlement()))
+  budget_cents = set_aside_cents + (floors - 1) * 100 + (uncapped - floors + 2) * generosity
+
+  expect answer(sketches, loss_cents, budget_cents, set_aside_cents)
+    == model.answer(sketches, loss_cents, budget_cents, set_aside_cents)
 }

@@ -1,0 +1,72 @@
+// A slow model of the allocation. It starts every school on its floor, and hands out one dollar at
+// a time to whichever schools need the lowest cap for it. It calls nothing of the program's.
+
+// Few values, so that ties are common.
+pub type Tenths = Int where 1 <= it <= 40
+pub type Cents = Int where 0 <= it <= 3000
+pub type LossCents = Int where 0 <= it <= 500
+
+pub data Sketch { student_tenths: Tenths, last_year_cents: Cents, entitlement_cents: Cents }
+
+// `places` is none if there's no cap.
+pub type Answer = short_by(Int) | paid(grants: List<Int>, reserve_cents: Int, places: Int?)
+
+// A cap of top / bottom dollars.
+data Step { top: Int, bottom: Int }
+
+fn Step.is_before(self, other: Step) -> Bool { @top * other.bottom < other.top * @bottom }
+
+pub fn Sketch.floor(self, loss_cents: Int) -> Int {
+  max((@last_year_cents * 10 - loss_cents * @student_tenths).ceil_div(1000), 0)
+}
+
+pub fn Sketch.rounded_entitlement(self) -> Int { (@entitlement_cents + 50) / 100 }
+
+// The cap that takes the school to 50 cents past `grant`.
+fn Sketch.step_after(self, grant: Int) -> Step {
+  Step { top: grant * 100 + 50 - @last_year_cents, bottom: @student_tenths * 10 }
+}
+
+pub fn answer(
+  schools: [Sketch],
+  loss_cents: Int,
+  budget_cents: Int,
+  set_aside_cents: Int,
+) -> Answer {
+  spendable = budget_cents - set_aside_cents
+  var grants = schools.map(school => school.floor(loss_cents))
+  if grants.sum() * 100 > spendable { return :short_by(grants.sum() * 100 - spendable) }
+
+  var last_paid: Step? = none
+  loop {
+    reserve_cents = budget_cents - grants.sum() * 100
+    var waiting = List<(Int, Step)>()
+    for at, school in schools {
+      if grants[at] < school.rounded_entitlement() {
+        waiting.push((at, school.step_after(grants[at])))
+      }
+    }
+
+    waiting.sort_with((a, b) => a.1.is_before(b.1))
+    (_, next) = waiting.first() else return :paid(grants, reserve_cents, none)
+    tied = waiting.filter(((_, step)) => not next.is_before(step))
+    if (grants.sum() + tied.size) * 100 > spendable {
+      return :paid(grants, reserve_cents, places_between(last_paid, next))
+    }
+
+    for (at, _) in tied { grants[at] += 1 }
+    last_paid = next
+  }
+}
+
+// Returns the fewest places of a decimal that's at least `start`, and less than `end`.
+fn places_between(start: Step?, end: Step) -> Int {
+  first = start else return 0
+  var places = 0
+  loop {
+    scale = Int(10).pow(places)
+    rounded_up = Step { top: (first.top * scale).ceil_div(first.bottom), bottom: scale }
+    if rounded_up.is_before(end) { return places }
+    places += 1
+  }
+}
