@@ -24,3 +24,15 @@ pub fn school(students: Str, last_year_grant: Str) -> School {
 pub fn position(students: Str, last_year: Str, entitlement: Str, max_loss: Str = "10") -> Position {
   Position(school(students, last_year), number(entitlement), number(max_loss))
 }
+
+pub const policy_text = """
+  \{
+    "budget": 1000000.50,
+    "reserve": 2000,
+    "max_loss_per_student": 150,
+    "base_per_student": 9000,
+    "enrollment_weights": \{"primary": 1, "secondary": 1.25},
+    "loading_weights": \{"low_ses": 0.3},
+    "allowances": \{"small": \{"amount": 150000, "full_up_to": 15, "none_from": 300}}
+  }
+  """

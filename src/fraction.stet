@@ -1,10 +1,18 @@
 // Exact fractions of any size. A taper divides by a number of students, so decimals aren't enough.
 
 import big { Integer }
+import ./numerals
 import ./ratio { Ratio, decimal, whole }
 
 // A fraction isn't kept in its lowest terms, so compare two with `is_below` or `equals`.
 pub data Fraction { top: Integer, bottom: Integer } where bottom.sign() > 0
+
+pub Fraction is Shown, FromText {
+  is_number = true
+  misfit = "must be a plain number, such as 1234.5"
+  fn text(self) -> Text { numerals.exact(self) }
+  fn read(text: Str) -> Fraction? { numerals.read(text) }
+}
 
 pub type Quantity = Fraction where it.sign() >= 0, "can't be negative"
 pub type Positive = Fraction where it.sign() > 0

@@ -1,0 +1,76 @@
+// Reads the policy file, which holds all that the schools have in common.
+
+import json { Json }
+import ./allocation { Terms }
+import ./formula { Allowance }
+import ./fraction { Fraction, Quantity }
+
+// Each weight is named after its column in the schools file. The enrollment columns add up to a
+// school's students, and a loading's column counts some of those students again.
+pub data Policy {
+  budget: Money,
+  reserve: Money = Fraction.from_int(0),
+  max_loss_per_student: Quantity,
+  base_per_student: Quantity,
+  enrollment_weights: Map<Text, Quantity>,
+  loading_weights: Map<Text, Quantity> = Map(),
+  allowances: Map<Text, Allowance> = Map(),
+}
+
+pub Policy is Json
+
+pub type Money = Quantity where is_whole_cents(it), "can't have a fraction of a cent"
+
+pub data BadPolicy { message: Text }
+
+// The schools file's columns that aren't weights.
+pub const name_column = "school"
+pub const grant_column = "last_year_grant"
+pub const allowance_column = "allowance"
+
+pub fn read(text: [u8]) -> Policy {
+  policy = json.decode_strict<Policy>(text) catch e { fail BadPolicy { message: describe(e) } }
+  if policy.fault() is some(message) { fail BadPolicy { message } }
+  policy
+}
+
+// An error's own text is for logs, and leaves out the names of weights and allowances.
+fn describe(e: json.Error) -> Text {
+  if e.path.is_empty() { "{e}" } else { "\"{e.path}\": {e.reason}" }
+}
+
+fn Policy.fault(self) -> Text? {
+  if @budget.is_below(@reserve) { return "the reserve is more than the budget" }
+  if @enrollment_weights.is_empty() { return "enrollment_weights needs at least one weight" }
+  if @allowances.has("") { return "an allowance needs a name" }
+
+  var taken = Set<Text>.of([name_column, grant_column, allowance_column])
+  for column in @weighted_columns() {
+    if column.is_empty() { return "a weight needs a name" }
+    if not taken.add(column) {
+      return "the weight \"{column}\" has the name of another column"
+    }
+  }
+
+  none
+}
+
+pub fn Policy.weighted_columns(self) -> List<Text> {
+  @enrollment_weights.keys() + @loading_weights.keys()
+}
+
+pub fn Policy.terms(self) -> Terms {
+  Terms {
+    budget_cents: in_cents(@budget).nearest(),
+    set_aside_cents: in_cents(@reserve).nearest(),
+    max_loss_per_student: @max_loss_per_student,
+    base_per_student: @base_per_student,
+  }
+}
+
+fn in_cents(dollars: Fraction) -> Fraction { dollars.mul(Fraction.from_int(100)) }
+
+fn is_whole_cents(dollars: Fraction) -> Bool {
+  cents = in_cents(dollars)
+  cents.equals(Fraction.of(cents.nearest()))
+}

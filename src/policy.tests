@@ -1,0 +1,50 @@
+import ./examples { number, policy_text }
+
+// Returns why the example is refused once `from` is changed to `to`.
+fn refusal(from: Str, to: Str) -> Text {
+  _ = read(policy_text.replace(from, to)) catch bad { return bad.message }
+  "accepted"
+}
+
+test "a policy is read exactly" {
+  policy = read(policy_text.replace("0.3", "0.30000000000000000000000001"))
+  expect policy.terms().budget_cents.to_int() == 100_000_050
+  expect policy.terms().set_aside_cents.to_int() == 200_000
+  expect policy.weighted_columns() == ["primary", "secondary", "low_ses"]
+  expect policy.loading_weights["low_ses"].equals(number("0.30000000000000000000000001"))
+  expect policy.allowances["small"].none_from.equals(number("300"))
+}
+
+test "the reserve, the loadings and the allowances may be left out" {
+  policy = read(
+    `{"budget": 5, "max_loss_per_student": 0, "base_per_student": 1, "enrollment_weights": {"all": 1}}`
+  )
+  expect policy.terms().set_aside_cents.is_zero() and policy.weighted_columns() == ["all"]
+}
+
+test "a number that's out of range is refused" {
+  expect refusal("150,", "-150,") == `"max_loss_per_student": can't be negative`
+  expect refusal("1.25", "-1") == `"enrollment_weights.secondary": can't be negative`
+  expect refusal(".50", ".505") == `"budget": can't have a fraction of a cent`
+  expect refusal("2000", "-1") == `"reserve": can't be negative`
+  expect refusal("2000", "1000001") == "the reserve is more than the budget"
+  expect refusal("9000", "9e3") == `"base_per_student": must be a plain number, such as 1234.5`
+  expect refusal("300", "15") == `"allowances.small": full_up_to has to be less than none_from`
+}
+
+test "a name that's misspelled, missing or ambiguous is refused" {
+  expect refusal("reserve", "reserves").contains("reserves")
+  expect refusal(`"max_loss_per_student": 150,`, "") == `"max_loss_per_student": is needed`
+  expect refusal("secondary", "primary").contains("primary")
+  expect refusal("low_ses", "primary") == `the weight "primary" has the name of another column`
+  expect refusal("low_ses", "school") == `the weight "school" has the name of another column`
+  expect refusal("low_ses", "") == "a weight needs a name"
+  expect refusal("small", "") == "an allowance needs a name"
+  expect refusal(`"primary": 1, "secondary": 1.25`, "")
+    == "enrollment_weights needs at least one weight"
+}
+
+test "broken JSON is refused with its place" {
+  expect refusal("2000,", "2000").contains("line 4")
+  expect refusal("1.25", "1.25,,").contains("line 6")
+}
