@@ -1,0 +1,59 @@
+import ./examples { number, policy_text }
+
+const header = "school,last_year_grant,primary,secondary,low_ses,allowance\n"
+
+fn read_example(text: Str) -> List<School> { read(text, policy.read(policy_text)) }
+
+fn why_refused(text: Str) -> Text {
+  _ = read_example(text) catch BadSchools(bad) { return "{bad.line}: {bad.message}" }
+  "accepted"
+}
+
+test "students are the enrollments, and a loading isn't counted again" {
+  schools = read_example(header + "Banksia,1000.25,10.5,20,6,small\nWattle,0,1,0,0,\n")
+  expect schools.map(school => "{school.name} {school.students} {school.last_year_grant}")
+    == ["Banksia 30.5 1000.25", "Wattle 1 0"]
+  expect schools[0].groups.map(group => "{group.name} {group.students} {group.weight}")
+    == ["primary 10.5 1", "secondary 20 1.25", "low_ses 6 0.3"]
+  expect schools[0].allowance?.amount.equals(number("150000")) == true
+  expect schools[1].allowance is none
+}
+
+test "a spreadsheet's export is read, with its columns in any order" {
+  text = "\u{feff}allowance, low_ses,secondary,primary,last_year_grant,school\r\n"
+    + " small ,1,2, 3 ,4,\"St Mary's, Bourke\"\r\n,,,,,\r\n"
+  expect read_example(text).map(school => "{school.name} {school.students}")
+    == ["St Mary's, Bourke 5"]
+}
+
+test "the allowance column is only needed if the policy has allowances" {
+  rules = Policy { ..policy.read(policy_text), allowances: Map() }
+  expect read(header.replace(",allowance", "") + "A,1,1,1,1", rules).size == 1
+  expect why_refused(header.replace(",allowance", "")) == `1: the column "allowance" is missing`
+}
+
+test "the columns have to be the policy's" {
+  expect why_refused("") == `1: the column "school" is missing`
+  expect why_refused(header.replace("low_ses", "ses")) == `1: the column "low_ses" is missing`
+  expect why_refused("senior," + header) == `1: the policy has no weight for the column "senior"`
+  expect why_refused("primary," + header).starts_with("1: ")
+}
+
+test "a row that can't be right is refused with its line" {
+  for (row, expected) in [
+    (" ,1,1,1,1,", "the school has no name"),
+    ("wattle ,1,1,1,1,", `"wattle" is already on line 2`),
+    ("B,1,0,0.0,0,", "the school has no students"),
+    ("B,1,1,1,2.1,", "low_ses is more than the school's 2 students"),
+    ("B,-1,1,1,1,", "last_year_grant can't be negative"),
+    ("B,1,5,-1,1,", "secondary can't be negative"),
+    ("B,,1,1,1,", `last_year_grant must be a plain number, such as 1234.5, not ""`),
+    ("B,1,1,1,1,tiny", `the policy has no allowance "tiny"`),
+  ] {
+    expect why_refused("{header}Wattle,1,1,1,1,\n{row}\n") == "3: {expected}"
+  }
+
+  expect why_refused(header + "B,1,000,1,1,1,\n").starts_with("2: ")
+}
+
+test "no text makes the reader panic" (rows: Text) { _ = why_refused(header + rows) }
