@@ -23,22 +23,31 @@ pub fn exact(number: Fraction) -> Text {
   "{Fraction.of(number.top).div(common).nearest()}/{Fraction.of(number.bottom).div(common).nearest()}"
 }
 
-// Writes a number for a person, as 1,234.5. If its decimals never end, it's cut off as 12.66…
-pub fn readable(number: Fraction) -> Text {
-  text = all_decimals(number) else "{first_decimals(number, 2).0}…"
+// Writes a number for a person, as 1,234.5. If its decimals never end, it's cut off after
+// `places` of them, as 12.66…
+pub fn readable(number: Fraction, places: Size = 2) -> Text {
+  text = all_decimals(number) else "{first_decimals(number, places).0}…"
   text.with_commas()
 }
 
 // Like `readable`, but as -$1,234.50.
-pub fn dollars(amount: Fraction) -> Text {
-  if amount.sign() < 0 { return "-{dollars(amount.neg())}" }
+pub fn dollars(amount: Fraction, places: Size = 2) -> Text {
+  if amount.sign() < 0 { return "-{dollars(amount.neg(), places)}" }
 
-  text = readable(amount)
+  text = readable(amount, places)
   has_one_decimal = text.cut('.').1?.size == 1
   if has_one_decimal { "${text}0" } else { "${text}" }
 }
 
-pub fn has_endless_decimals(number: Fraction) -> Bool { all_decimals(number) is none }
+// Like `dollars`, but an amount that's cut off is also given in full, as $12.66… (exactly 38/3).
+pub fn exact_dollars(amount: Fraction, places: Size = 2) -> Text {
+  if all_decimals(amount) is not none { return dollars(amount) }
+  "{dollars(amount, places)} (exactly {exact(amount)})"
+}
+
+pub fn whole_dollars(amount: Integer) -> Text { dollars(Fraction.of(amount)) }
+
+pub fn dollars_from_cents(cents: Integer) -> Text { dollars(Fraction.decimal(cents, 2)) }
 
 // Returns none if the decimals never end.
 fn all_decimals(number: Fraction) -> Text? {

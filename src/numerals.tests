@@ -30,4 +30,7 @@ test "numbers for people" {
   expect dollars(number("0.12345")) == "$0.12345"
   expect dollars(over(38_000, 3)) == "$12,666.66…"
   expect dollars(over(-1, 3000)) == "-$0.00…"
+  expect exact_dollars(over(38, 3)) == "$12.66… (exactly 38/3)"
+  expect exact_dollars(over(-38, 3), places: 4) == "-$12.6666… (exactly -38/3)"
+  expect exact_dollars(over(38, 4)) == "$9.50"
 }

@@ -3,6 +3,7 @@
 import big { Integer }
 import ./cap { Limit, cost, cost_under, is_limit }
 import ./fraction { Fraction }
+import ./numerals
 import ./position { Position }
 import ./ratio { Ratio, decimal }
 
@@ -15,6 +16,14 @@ pub fn PublishedCap.per_student(self) -> Fraction {
   claim result.value() == @value()
 
   Fraction.decimal(@units, @places)
+}
+
+// This has just the decimals that are needed, so it may be $12.5.
+pub PublishedCap is Shown {
+  fn text(self) -> Text {
+    size = numerals.readable(Fraction.decimal(@units.abs(), @places))
+    if @units.sign() < 0 { "-${size}" } else { "${size}" }
+  }
 }
 
 // Says that no cap with this many decimals makes the grants add up to `total`.

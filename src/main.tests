@@ -1,0 +1,94 @@
+// These tests run the real main on a simulated machine.
+import server/scenarios { CommandResult, run_command, write_file }
+
+// The floors are $970, $1,930 and $2,901, and the entitlements $1,600, $3,000 and $2,000.
+const three_schools = """
+  school,last_year_grant,students,disadvantaged
+  Acacia,1000,3,2.5
+  Boronia,2000,7,4
+  Correa,3000.01,10,0
+  """
+
+fn policy_with(budget: Str) -> Text {
+  `{"budget": BUDGET, "reserve": 100, "max_loss_per_student": 10, "base_per_student": 200, `.replace(
+    "BUDGET",
+    budget,
+  ) + `"enrollment_weights": {"students": 1}, "loading_weights": {"disadvantaged": 2}}`
+}
+
+fn run_with(budget: Str, schools_csv: Str = three_schools) -> CommandResult {
+  write_file("policy.json", policy_with(budget))
+  write_file("schools.csv", schools_csv)
+  run_command("policy.json schools.csv")
+}
+
+fn with_tool(scene: fn()) { scenarios.run(main, autostart: false, scene) }
+
+test "a capped allocation states its reserve, its cap and the decimals" with scenarios {
+  with_tool(() => {
+    ran = run_with(budget: "6102.25")
+    expect ran.exit_code == 0 and ran.stderr == ""
+    expect ran.stdout.starts_with("""
+      Budget               $6,102.25
+      Grants to 3 schools     $6,002
+      Reserve                $100.25
+        set aside               $100
+        unspent                $0.25
+
+      Cap on gains: $10.1 per student
+      Decimals needed to publish it: 1
+      The grants would overspend from a cap of $10.1666… (exactly 61/6).
+
+      Protected       1    $901 above entitlement
+      Capped          2  $1,499 below entitlement
+      At entitlement  0
+
+      """)
+  })
+}
+
+test "a budget that pays for everything needs no cap" with scenarios {
+  with_tool(() => {
+    printed = run_with(budget: "8000").stdout
+    expect printed.contains("  unspent              $399\n\nCap on gains: none,")
+    expect printed.contains("At entitlement  2\n")
+  })
+}
+
+test "a cap below zero is pointed out" with scenarios {
+  with_tool(() => {
+    printed = run_with(budget: "5902").stdout
+    expect printed.contains("Cap on gains: -$9.9 per student\n")
+    expect printed.contains("The cap is below zero")
+  })
+}
+
+test "unaffordable floors give the shortfall, and exit with 1" with scenarios {
+  with_tool(() => {
+    ran = run_with(budget: "5900.99")
+    expect ran.exit_code == 1 and ran.stderr == ""
+    expect ran.stdout.starts_with("""
+      The protected floors are unaffordable, so no grants are made.
+
+      Floors of 3 schools     $5,801
+      Reserve set aside         $100
+      Budget               $5,900.99
+      Shortfall                $0.01
+
+      """)
+  })
+}
+
+test "bad input names its file, prints no report, and exits with 2" with scenarios {
+  with_tool(() => {
+    expect run_with(budget: "99") == refused("policy.json: the reserve is more than the budget")
+    expect run_with("9000", three_schools.replace(",10,", ",0,"))
+      == refused("schools.csv: line 4: the school has no students")
+    expect run_command("policy.json lost.csv") == refused("lost.csv: no such file or folder")
+    expect run_command("policy.json").exit_code == 2
+  })
+}
+
+fn refused(message: Str) -> CommandResult {
+  CommandResult { exit_code: 2, stderr: "school-funding: {message}\n" }
+}

@@ -1,0 +1,65 @@
+// The top of the report: where the budget went, and the cap.
+
+import big { Integer }
+import unicode
+import ./allocation { Allocation, Cap, Shortfall, Terms, sum }
+import ./numerals { dollars_from_cents, exact_dollars, whole_dollars }
+import ./position { Position }
+
+pub fn of_allocation(outcome: Allocation, positions: [Position], terms: Terms) -> Text {
+  accounts = amounts([
+    ["Budget", dollars_from_cents(terms.budget_cents)],
+    [
+      "Grants to {positions.size.with_noun("school", "schools")}",
+      whole_dollars(sum(outcome.grants)),
+    ],
+    ["Reserve", dollars_from_cents(outcome.reserve_cents)],
+    ["  set aside", dollars_from_cents(terms.set_aside_cents)],
+    ["  unspent", dollars_from_cents(outcome.reserve_cents.sub(terms.set_aside_cents))],
+  ])
+
+  [accounts, describe_cap(outcome.cap), describe_transfers(outcome.grants, positions)].join("\n")
+}
+
+pub fn of_shortfall(shortfall: Shortfall, positions: [Position], terms: Terms) -> Text {
+  floors = sum(positions.map(position => position.floor))
+  accounts = amounts([
+    ["Floors of {positions.size.with_noun("school", "schools")}", whole_dollars(floors)],
+    ["Reserve set aside", dollars_from_cents(terms.set_aside_cents)],
+    ["Budget", dollars_from_cents(terms.budget_cents)],
+    ["Shortfall", dollars_from_cents(shortfall.cents)],
+  ])
+
+  "The protected floors are unaffordable, so no grants are made.\n\n{accounts}"
+}
+
+fn describe_cap(cap: Cap?) -> Text {
+  chosen =
+    cap else return "Cap on gains: none, as the budget pays for every entitlement and floor\n"
+
+  limit = exact_dollars(chosen.limit, places: chosen.published.places + 3)
+  var text = "Cap on gains: {chosen.published} per student\n"
+  text.add("Decimals needed to publish it: {chosen.published.places}\n")
+  text.add("The grants would overspend from a cap of {limit}.\n")
+  if chosen.published.units.sign() < 0 {
+    text.add("The cap is below zero, so it is a common cut that stops at each floor.\n")
+  }
+
+  text
+}
+
+// Says what the protection costs, and what the cap saves.
+fn describe_transfers(grants: [Integer], positions: [Position]) -> Text {
+  differences = List.filled_by(grants.size, at => grants[at].sub(positions[at].rounded_entitlement))
+  above = differences.filter(difference => difference.sign() > 0)
+  below = differences.filter(difference => difference.sign() < 0)
+  rows: List<List<Text>> = [
+    ["Protected", "{above.size.with_commas()}", "{whole_dollars(sum(above))} above entitlement"],
+    ["Capped", "{below.size.with_commas()}", "{whole_dollars(sum(below).neg())} below entitlement"],
+    ["At entitlement", "{(grants.size - above.size - below.size).with_commas()}"],
+  ]
+
+  unicode.format_table(rows, [:left, :right, :right])
+}
+
+fn amounts(rows: [List<Text>]) -> Text { unicode.format_table(rows, [:left, :right]) }
