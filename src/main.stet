@@ -5,7 +5,9 @@
 import cli
 import io
 import system
-import ./allocation
+import ./allocation { Terms }
+import ./explanation
+import ./formula { School }
 import ./policy
 import ./schools
 import ./summary
@@ -43,13 +45,27 @@ fn run(options: Options) -> Report {
     fail BadInput { message: "{options.schools.text()}: line {bad.line}: {bad.message}" }
   }
 
-  terms = rules.terms()
+  report_on(roll, rules.terms())
+}
+
+fn report_on(roll: [School], terms: Terms) -> Report {
   positions = allocation.positions_of(roll, terms)
   outcome = allocation.allocate(positions, terms) catch shortfall {
-    return Report { text: summary.of_shortfall(shortfall, positions, terms), ending: :shortfall }
+    var text = summary.of_shortfall(shortfall, positions, terms)
+    for at, school in roll {
+      text.add("\n{explanation.of_floor(school, positions[at], terms)}")
+    }
+
+    return Report { text, ending: :shortfall }
   }
 
-  Report { text: summary.of_allocation(outcome, positions, terms), ending: :allocated }
+  cap = outcome.cap?.published
+  var text = summary.of_allocation(outcome, positions, terms)
+  for at, school in roll {
+    text.add("\n{explanation.of_grant(school, positions[at], terms, cap, outcome.grants[at])}")
+  }
+
+  Report { text, ending: :allocated }
 }
 
 fn stop(ending: Ending, message: Str) -> u8 {

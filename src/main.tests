@@ -43,6 +43,9 @@ test "a capped allocation states its reserve, its cap and the decimals" with sce
       Capped          2  $1,499 below entitlement
       At entitlement  0
 
+      A school gets its entitlement, or its capped amount if that is less, to the
+      nearest dollar (a half goes up). It gets its floor if that is more.
+
       """)
   })
 }
@@ -77,6 +80,20 @@ test "unaffordable floors give the shortfall, and exit with 1" with scenarios {
 
       """)
   })
+}
+
+test "each school is explained, in the order of the file" with scenarios {
+  with_tool(() => {
+    expect headings(run_with(budget: "6102.25"))
+      == ["Acacia: $1,030, capped", "Boronia: $2,071, capped", "Correa: $2,901, protected"]
+    expect headings(run_with(budget: "100"))
+      == ["Acacia: a floor of $970", "Boronia: a floor of $1,930", "Correa: a floor of $2,901"]
+  })
+}
+
+fn headings(ran: CommandResult) -> List<Text> {
+  sections = ran.stdout.split_text("\n\n").filter(section => section.contains("\n  Students"))
+  sections.map(section => "{section.cut('\n').0}")
 }
 
 test "bad input names its file, prints no report, and exits with 2" with scenarios {

@@ -6,6 +6,12 @@ import ./allocation { Allocation, Cap, Shortfall, Terms, sum }
 import ./numerals { dollars_from_cents, exact_dollars, whole_dollars }
 import ./position { Position }
 
+const grant_rule = """
+  A school gets its entitlement, or its capped amount if that is less, to the
+  nearest dollar (a half goes up). It gets its floor if that is more.
+
+  """
+
 pub fn of_allocation(outcome: Allocation, positions: [Position], terms: Terms) -> Text {
   accounts = amounts([
     ["Budget", dollars_from_cents(terms.budget_cents)],
@@ -18,7 +24,8 @@ pub fn of_allocation(outcome: Allocation, positions: [Position], terms: Terms) -
     ["  unspent", dollars_from_cents(outcome.reserve_cents.sub(terms.set_aside_cents))],
   ])
 
-  [accounts, describe_cap(outcome.cap), describe_transfers(outcome.grants, positions)].join("\n")
+  transfers = describe_transfers(outcome.grants, positions)
+  [accounts, describe_cap(outcome.cap), transfers, grant_rule].join("\n")
 }
 
 pub fn of_shortfall(shortfall: Shortfall, positions: [Position], terms: Terms) -> Text {

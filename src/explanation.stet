@@ -1,0 +1,103 @@
+// Shows the working for one school, so that it can check its grant with a calculator.
+
+import big { Integer }
+import printf
+import unicode
+import ./allocation { Terms }
+import ./formula { Allowance, School }
+import ./fraction { Fraction }
+import ./numerals { dollars, exact_dollars, readable, whole_dollars }
+import ./position { Position }
+import ./publish { PublishedCap }
+
+table Reason   | label: Str       | words: Str {
+  protected    | "protected"      | "the floor, which is above the entitlement"
+  entitled     | "at entitlement" | "the entitlement, to the nearest dollar"
+  capped       | "capped"         | "the capped amount, to the nearest dollar"
+  cut_to_floor | "capped"         | "the floor, which is above the capped amount"
+}
+
+fn reason_for(grant: Integer, position: Position, cap: PublishedCap?) -> Reason {
+  versus_entitlement = grant.compare(position.rounded_entitlement)
+  if versus_entitlement > 0 { return :protected }
+  if versus_entitlement == 0 { return :entitled }
+
+  chosen = cap else panic("only a cap keeps a grant below its entitlement")
+  if position.capped_amount(chosen.per_student()).nearest() == grant {
+    :capped
+  } else {
+    :cut_to_floor
+  }
+}
+
+pub fn of_grant(
+  school: School,
+  position: Position,
+  terms: Terms,
+  cap: PublishedCap?,
+  grant: Integer,
+) -> Text {
+  reason = reason_for(grant, position, cap)
+  var rows = rows_up_to_floor(school, position, terms)
+  if cap is some(chosen) {
+    amount = position.capped_amount(chosen.per_student())
+    rows.push([
+      "Capped amount",
+      "{dollars(school.last_year_grant)} + {readable(school.students)} × {chosen} = {dollars(amount)}",
+    ])
+  }
+
+  change = Fraction.of(grant).sub(school.last_year_grant)
+  rows.push(["Grant", "{whole_dollars(grant)}, {reason.words}"])
+  rows.push(["Change", "{if change.sign() > 0 { "+" } else { "" }}{dollars(change)}"])
+  section("{school.name}: {whole_dollars(grant)}, {reason.label}", rows)
+}
+
+// For when the floors are unaffordable, and there's no grant.
+pub fn of_floor(school: School, position: Position, terms: Terms) -> Text {
+  heading = "{school.name}: a floor of {whole_dollars(position.floor)}"
+  section(heading, rows_up_to_floor(school, position, terms))
+}
+
+fn rows_up_to_floor(school: School, position: Position, terms: Terms) -> List<List<Text>> {
+  var rows: List<List<Text>> = [["Students", readable(school.students)]]
+  rows.push(["Entitlement", exact_dollars(position.entitlement)])
+  base = terms.base_per_student
+  for group in school.groups {
+    if group.students.sign() == 0 { continue }
+    product = "{readable(group.students)} × {readable(group.weight)} × {dollars(base)}"
+    rows.push(["  {group.name}", "{product} = {dollars(group.due(base))}"])
+  }
+
+  if school.allowance is some(allowance) {
+    rows.push(["  allowance", allowance_working(allowance, school.students)])
+  }
+
+  rows.push(["Last year", dollars(school.last_year_grant)])
+  rows.push(["Floor", floor_working(position, terms.max_loss_per_student)])
+  rows
+}
+
+fn allowance_working(allowance: Allowance, students: Fraction) -> Text {
+  due = dollars(allowance.due(students))
+  (start, end) = (readable(allowance.full_up_to), readable(allowance.none_from))
+  match allowance.band(students) {
+    :full => "{due}, in full up to {start} students"
+    :tapering =>
+      "{dollars(allowance.amount)} × ({end} - {readable(students)}) / ({end} - {start}) = {due}"
+    :too_large => "{due}, as it ends at {end} students"
+  }
+}
+
+fn floor_working(position: Position, max_loss: Fraction) -> Text {
+  loss = "{readable(position.students)} × {dollars(max_loss)}"
+  working = "{dollars(position.last_year_grant)} - {loss} = {dollars(position.after_max_loss)}"
+  if position.after_max_loss.equals(Fraction.of(position.floor)) { return working }
+  "{working}, raised to {whole_dollars(position.floor)}"
+}
+
+fn section(heading: Str, rows: [List<Text>]) -> Text {
+  var text = "{printf.replace_control_chars(heading)}\n"
+  for line in unicode.format_table(rows, []).lines() { text.add("  {line}\n") }
+  text
+}
