@@ -1,0 +1,16 @@
+#!/bin/sh
+# Runs the built program, $PROGRAM, on the README's example, and on a full disk.
+set -eu
+examples=$(dirname "$0")/../examples
+
+"$PROGRAM" "$examples/policy.json" "$examples/schools.csv" > report
+grep -qxF 'Cap on gains: $237.3627 per student' report
+grep -qxF 'Banksia Primary: $1,228,578, capped' report
+
+# A report that can't be written mustn't look like a success.
+if [ -c /dev/full ]; then
+  code=0
+  "$PROGRAM" "$examples/policy.json" "$examples/schools.csv" > /dev/full 2> err || code=$?
+  [ "$code" = 3 ]
+  grep -qF 'the report is incomplete' err
+fi
