@@ -34,6 +34,7 @@ pub fn positions_of(schools: [School], terms: Terms) -> List<Position> {
     terms.applies_to(position)
       and position.students == schools[at].students
       and position.last_year_grant == schools[at].last_year_grant
+      and position.entitlement == schools[at].entitlement(terms.base_per_student)
   }
 
   schools.map(school => {
