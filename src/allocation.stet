@@ -6,7 +6,7 @@ import ./formula { School }
 import ./fraction { Fraction, Quantity }
 import ./position { Position }
 import ./publish { PublishedCap }
-import ./ratio { whole }
+import ./ratio { Ratio, whole }
 
 pub data Terms {
   budget_cents: Integer,
@@ -122,10 +122,14 @@ pub fn allocate(positions: [Position], terms: Terms) -> Allocation {
   published = publish.shortest_cap(positions, limit)
   per_student = published.per_student()
   grants = positions.map(position => position.grant_under(per_student))
-  proof totals_agree(positions, grants, position => position.due_under(published.value()))
+  proof grants_add_up_to_cost(positions, grants, published.value())
+
+  // The limit divides the caps that overspend from those that spend no more than these grants.
   prove every other: Fraction {
     if limit.cap.value().is_at_most(other.value()) {
       cost_under(positions, other.value()) > available.value()
+    } else {
+      cost_under(positions, other.value()) <= limit.cost_below.value()
     }
   } by {
     cap.cost_keeps_order(positions, limit.cap.value(), other.value())
@@ -145,11 +149,7 @@ pub fn sum(amounts: [Integer]) -> Integer {
   claim result.value() == amounts.sum(amount => amount.value())
 
   var total = Integer.from_int(0)
-  for at, amount in amounts {
-    invariant total.value() == amounts[..at].sum(done => done.value())
-
-    total = total.add(amount)
-  }
+  for amount in amounts { total = total.add(amount) }
 
   total
 }
@@ -200,6 +200,14 @@ proof fn floors_are_cheapest(positions: [Position], terms: Terms) {
     ratio.nearest_is_at_most_ceiling(last.after_max_loss.value())
     floors_are_cheapest(positions[..positions.size - 1], terms)
   }
+}
+
+proof fn grants_add_up_to_cost(positions: [Position], grants: [Integer], common: Ratio) {
+  require grants.size == positions.size
+  require every at, position in positions { grants[at].value() == position.due_under(common) }
+  claim grants.sum(grant => grant.value()) == cost_under(positions, common)
+
+  totals_agree(positions, grants, position => position.due_under(common))
 }
 
 proof fn totals_agree(positions: [Position], grants: [Integer], due: fn(Position) -> Int) {

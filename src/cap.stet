@@ -43,6 +43,7 @@ pub fn find_limit(positions: [Position], available: Integer, affordable_cap: Fra
 
   var low = affordable_cap, high = cap_that_holds_nobody_back(positions)
   loop {
+    // The answer rests on `low` alone. `high` only steers the search.
     invariant cost_under(positions, low.value()) <= available.value()
 
     rise = next_rise(positions, low) else panic("the uncapped grants are unaffordable")

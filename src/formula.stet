@@ -66,8 +66,12 @@ proof fn share_is_within_amount(share: Ratio, amount: Ratio, part: Ratio, span: 
   }
 
   ratio.order_is_transitive(share.times(span), amount.times(part), amount.times(span))
-  ratio.scaling_keeps_order(share, amount, span)
   ratio.order_is_transitive(whole(0).times(span), amount.times(part), share.times(span))
+
+  // Dividing by the span gives the upper bound.
+  ratio.scaling_keeps_order(share, amount, span)
+
+  // It gives the lower one too.
   ratio.scaling_keeps_order(whole(0), share, span)
 }
 

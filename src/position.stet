@@ -98,13 +98,6 @@ pub fn Position.cap_for(self, amount: Fraction) -> Fraction {
 
   gain = amount.sub(@last_year_grant)
   cap = gain.div(@students)
-  spec last_year = @last_year_grant.value()
-  proof ratio.adding_keeps_order(last_year, cap.value().times(@students.value()), gain.value())
-  proof ratio.order_is_transitive(
-    @moved_by(cap.value()),
-    last_year.plus(gain.value()),
-    amount.value(),
-  )
   cap
 }
 
@@ -131,10 +124,7 @@ pub proof fn Position.holds_below_limit(self, cap: Ratio, limit: Ratio, lower: R
   next = @due_under(cap) + 1
   @move_keeps_order(lower, limit)
   @move_keeps_order(limit, lower)
-  ratio.order_is_transitive(@moved_by(lower), @moved_by(limit), half_below(next))
   ratio.order_is_transitive(@moved_by(limit), half_below(next), @moved_by(lower))
-  ratio.order_is_transitive(half_below(next + 1), @moved_by(lower), half_below(next))
-  ratio.nearest_reaches(@moved_by(lower), next)
   ratio.nearest_reaches(@moved_by(lower), next + 1)
 }
 
@@ -153,6 +143,7 @@ pub proof fn Position.likes_are_paid_alike(self, other: Position, worst: Ratio, 
     @due_under(cap) == other.due_under(cap) and @due_uncapped() == other.due_uncapped()
   }
 
+  // Their floors, capped amounts and entitlements are equal, so they round to the same dollars.
   if @is_like(other) {
     @likes_move_alike(other, worst)
     @likes_move_alike(other, cap)
@@ -166,6 +157,7 @@ proof fn Position.likes_move_alike(self, other: Position, per_student: Ratio) {
   require @is_like(other)
   claim @moved_by(per_student).equals(other.moved_by(per_student))
 
+  // The moves are equal, and they start from equal grants.
   ratio.equal_products(per_student, @students.value(), other.students.value())
   ratio.equal_sums(
     @last_year_grant.value(),

@@ -43,6 +43,7 @@ pub fn shortest_cap(positions: [Position], limit: Limit) -> PublishedCap {
   // it.
   var places: Size = 0
   loop {
+    // Every shorter cap has been ruled out.
     invariant every fewer in 0..places { is_too_few(fewer, positions, spent) }
 
     candidate = just_below(limit.cap, places)
@@ -52,7 +53,11 @@ pub fn shortest_cap(positions: [Position], limit: Limit) -> PublishedCap {
       cost_under(positions, decimal(units.value(), places)) != spent
     } by {
       other = decimal(units.value(), places)
+
+      // One that's no higher than the candidate pays too little.
       cap.cost_keeps_order(positions, other, candidate.value())
+
+      // Any higher one has reached the limit, and pays too much.
       cap.cost_keeps_order(positions, limit.cap.value(), other)
     }
 

@@ -55,8 +55,6 @@ pub proof fn order_is_transitive(a: Ratio, b: Ratio, c: Ratio) {
 
 pub proof fn adding_keeps_order(start: Ratio, a: Ratio, b: Ratio) {
   claim a.is_at_most(b) == start.plus(a).is_at_most(start.plus(b))
-
-  products_keep_order(a.top * b.bottom, b.top * a.bottom, start.bottom * start.bottom)
 }
 
 pub proof fn scaling_keeps_order(a: Ratio, b: Ratio, factor: Ratio) {
@@ -75,7 +73,6 @@ pub proof fn nearest_keeps_order(a: Ratio, b: Ratio) {
   claim if a.is_at_most(b) { a.nearest() <= b.nearest() }
 
   order_is_transitive(half_below(a.nearest()), a, b)
-  nearest_reaches(b, a.nearest())
 }
 
 pub proof fn nearest_reaches(a: Ratio, n: Int) {
@@ -88,25 +85,16 @@ pub proof fn ceiling_keeps_order(a: Ratio, b: Ratio) {
   order_is_transitive(a, b, whole(b.ceiling()))
 }
 
-pub proof fn nearest_is_at_most_ceiling(a: Ratio) {
-  claim a.nearest() <= a.ceiling()
-
-  nearest_keeps_order(a, whole(a.ceiling()))
-}
+pub proof fn nearest_is_at_most_ceiling(a: Ratio) { claim a.nearest() <= a.ceiling() }
 
 pub proof fn equal_sums(a: Ratio, b: Ratio, c: Ratio, d: Ratio) {
   require a.equals(b), c.equals(d)
   claim a.plus(c).equals(b.plus(d))
-
-  big.multiply_both_sides(c.bottom * d.bottom, a.top * b.bottom, b.top * a.bottom)
-  big.multiply_both_sides(a.bottom * b.bottom, c.top * d.bottom, d.top * c.bottom)
 }
 
 pub proof fn equal_products(factor: Ratio, a: Ratio, b: Ratio) {
   require a.equals(b)
   claim factor.times(a).equals(factor.times(b))
-
-  big.multiply_both_sides(factor.top * factor.bottom, a.top * b.bottom, b.top * a.bottom)
 }
 
 pub proof fn equals_round_alike(a: Ratio, b: Ratio) {
@@ -114,7 +102,9 @@ pub proof fn equals_round_alike(a: Ratio, b: Ratio) {
   claim a.nearest() == b.nearest() and a.ceiling() == b.ceiling()
 
   nearest_keeps_order(a, b)
-  nearest_keeps_order(b, a)
   ceiling_keeps_order(a, b)
+
+  // The same holds the other way around.
+  nearest_keeps_order(b, a)
   ceiling_keeps_order(b, a)
 }
