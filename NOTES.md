@@ -21,3 +21,17 @@ SPEC.md leaves these open. Each says what the program does today.
 5. The cap is as generous as the budget allows, so money isn't held back while a higher cap could spend it.
 6. The published cap reproduces every grant, and no cap with fewer decimals does.
 7. Entitlements are exact: nothing is rounded before the grant and its floor.
+
+## Other rules
+
+- If several caps with the fewest decimals give the same grants, the highest is published.
+- The budget and the reserve may have cents, but not fractions of a cent, and the reserve can't be more than the budget.
+- A policy field or a CSV column that isn't known is refused, since it may be a misspelling or students who would go unfunded.
+- An empty cell isn't taken for 0. Spaces around a cell are dropped, and empty rows are skipped.
+- Two schools can't have the same name, whatever its case, since that's usually a row that was pasted twice.
+- A loading can't count more students than the school has, so both have to be in one unit, such as full-time equivalents.
+- A school has at most one allowance, which tapers by all of its students.
+- A file with no schools puts the whole budget in the reserve.
+- Schools are explained in the order of the file, and groups with no students are left out.
+- With a shortfall, the report shows each school's entitlement and floor.
+- The totals above and below entitlement compare each grant with its entitlement to the nearest dollar.
