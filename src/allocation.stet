@@ -28,13 +28,19 @@ pub spec fn Terms.applies_to(self, position: Position) -> Bool {
   position.after_max_loss.value() == position.moved_by(@max_loss_per_student.value().negated())
 }
 
+// Says that the position is this school's, with the entitlement that the formula gives it.
+pub spec fn Terms.puts(self, school: School, position: Position) -> Bool {
+  @applies_to(position)
+    and position.students == school.students
+    and position.last_year_grant == school.last_year_grant
+    and position.entitlement.value().equals(school.exact_entitlement(@base_per_student.value()))
+}
+
 pub fn positions_of(schools: [School], terms: Terms) -> List<Position> {
   claim result.size == schools.size
+  claim every at, position in result { terms.puts(schools[at], position) }
   claim every at, position in result {
-    terms.applies_to(position)
-      and position.students == schools[at].students
-      and position.last_year_grant == schools[at].last_year_grant
-      and position.entitlement == schools[at].entitlement(terms.base_per_student)
+    position.entitlement == schools[at].entitlement(terms.base_per_student)
   }
 
   schools.map(school => {

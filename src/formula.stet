@@ -30,11 +30,20 @@ pub fn Allowance.band(self, students: Fraction) -> Band {
   }
 }
 
+// The allowance of a school of this size.
+pub spec fn Allowance.at(self, size: Ratio) -> Ratio {
+  (low, high) = (@full_up_to.value(), @none_from.value())
+  if size.is_at_most(low) { return @amount.value() }
+  if high.is_at_most(size) { return whole(0) }
+  @amount.value().times(high.minus(size)).over(high.minus(low))
+}
+
 pub fn Allowance.due(self, students: Fraction) -> Fraction {
   spec size = students.value()
   spec amount = @amount.value()
   spec low = @full_up_to.value()
   spec high = @none_from.value()
+  claim result.value() == @at(size)
   claim if size.is_at_most(low) { result.value().equals(amount) }
   claim if high.is_at_most(size) { result.value().equals(whole(0)) }
   claim if not size.is_at_most(low) and not high.is_at_most(size) {
@@ -75,12 +84,61 @@ proof fn share_is_within_amount(share: Ratio, amount: Ratio, part: Ratio, span: 
   ratio.scaling_keeps_order(whole(0), share, span)
 }
 
+pub spec fn Group.weighted_students(self) -> Ratio { @students.value().times(@weight.value()) }
+
+spec fn weighted_students(groups: [Group]) -> Ratio {
+  last = groups.last() else return whole(0)
+  weighted_students(groups[..groups.size - 1]).plus(last.weighted_students())
+}
+
+spec fn School.allowance_due(self) -> Ratio {
+  if @allowance is some(allowance) { allowance.at(@students.value()) } else { whole(0) }
+}
+
+// The formula: the allowance, and the base amount for each weighted student.
+pub spec fn School.exact_entitlement(self, base: Ratio) -> Ratio {
+  @allowance_due().plus(weighted_students(@groups).times(base))
+}
+
 pub fn Group.due(self, base_per_student: Fraction) -> Fraction {
+  claim result.value() == @weighted_students().times(base_per_student.value())
+
   @students.mul(@weight).mul(base_per_student)
 }
 
 pub fn School.entitlement(self, base_per_student: Fraction) -> Fraction {
+  spec base = base_per_student.value()
+  claim result.value().equals(@exact_entitlement(base))
+
+  // No school is charged.
+  claim if base.top >= 0 { result.value().top >= 0 }
+
   var total = @allowance?.due(@students) else Fraction.from_int(0)
-  for group in @groups { total = total.add(group.due(base_per_student)) }
+  for at, group in @groups {
+    spec done = weighted_students(@groups[..at])
+
+    invariant total.value().equals(@allowance_due().plus(done.times(base)))
+    invariant if base.top >= 0 { total.value().top >= 0 }
+
+    proof one_more_group(total.value(), @allowance_due(), done, group.weighted_students(), base)
+    total = total.add(group.due(base_per_student))
+  }
+
   total
+}
+
+proof fn one_more_group(total: Ratio, allowance: Ratio, done: Ratio, next: Ratio, base: Ratio) {
+  require total.equals(allowance.plus(done.times(base)))
+  claim total.plus(next.times(base)).equals(allowance.plus(done.plus(next).times(base)))
+
+  (earlier, added, both) = (done.times(base), next.times(base), done.plus(next).times(base))
+  ratio.equal_sums(total, allowance.plus(earlier), added, added)
+  ratio.adding_is_associative(allowance, earlier, added)
+  ratio.scaling_distributes(done, next, base)
+  ratio.equal_sums(allowance, allowance, earlier.plus(added), both)
+  ratio.equality_is_transitive(
+    total.plus(added),
+    allowance.plus(earlier.plus(added)),
+    allowance.plus(both),
+  )
 }

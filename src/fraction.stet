@@ -72,6 +72,7 @@ pub fn Fraction.mul(self, other: Fraction) -> Fraction {
 
 pub fn Fraction.div(self, divisor: Fraction) -> Fraction {
   require divisor.sign() > 0
+  claim result.value() == @value().over(divisor.value())
   claim result.value().times(divisor.value()).equals(@value())
 
   Fraction { top: @top.mul(divisor.bottom), bottom: @bottom.mul(divisor.top) }

@@ -26,6 +26,12 @@ pub spec fn Ratio.times(self, other: Ratio) -> Ratio {
   Ratio { top: @top * other.top, bottom: @bottom * other.bottom }
 }
 
+pub spec fn Ratio.over(self, divisor: Ratio) -> Ratio {
+  require divisor.top > 0
+
+  Ratio { top: @top * divisor.bottom, bottom: @bottom * divisor.top }
+}
+
 pub spec fn Ratio.is_at_most(self, other: Ratio) -> Bool {
   @top * other.bottom <= other.top * @bottom
 }
@@ -53,8 +59,24 @@ pub proof fn order_is_transitive(a: Ratio, b: Ratio, c: Ratio) {
   claim if a.is_at_most(b) and b.is_at_most(c) { a.is_at_most(c) }
 }
 
+pub proof fn equality_is_transitive(a: Ratio, b: Ratio, c: Ratio) {
+  require a.equals(b), b.equals(c)
+  claim a.equals(c)
+
+  order_is_transitive(a, b, c)
+  order_is_transitive(c, b, a)
+}
+
 pub proof fn adding_keeps_order(start: Ratio, a: Ratio, b: Ratio) {
   claim a.is_at_most(b) == start.plus(a).is_at_most(start.plus(b))
+}
+
+pub proof fn adding_is_associative(a: Ratio, b: Ratio, c: Ratio) {
+  claim a.plus(b).plus(c) == a.plus(b.plus(c))
+}
+
+pub proof fn scaling_distributes(a: Ratio, b: Ratio, factor: Ratio) {
+  claim a.times(factor).plus(b.times(factor)).equals(a.plus(b).times(factor))
 }
 
 pub proof fn scaling_keeps_order(a: Ratio, b: Ratio, factor: Ratio) {
