@@ -48,6 +48,29 @@ pub fn positions_of(schools: [School], terms: Terms) -> List<Position> {
   })
 }
 
+// This carries `allocate`'s promise to like positions back to the schools that they came from.
+pub proof fn Terms.puts_likes_alike(self, a: School, b: School, first: Position, second: Position) {
+  require @puts(a, first), @puts(b, second)
+  claim if a.is_like(b) { first.is_like(second) }
+
+  if a.is_like(b) {
+    base = @base_per_student.value()
+    a.likes_are_entitled_alike(b, base)
+    ratio.equals_compare_alike(
+      first.entitlement.value(),
+      a.exact_entitlement(base),
+      second.entitlement.value(),
+      b.exact_entitlement(base),
+    )
+    ratio.equals_compare_alike(
+      second.entitlement.value(),
+      b.exact_entitlement(base),
+      first.entitlement.value(),
+      a.exact_entitlement(base),
+    )
+  }
+}
+
 pub fn allocate(positions: [Position], terms: Terms) -> Allocation {
   proved require every position in positions { terms.applies_to(position) }
   spec budget = terms.budget_cents.value()

@@ -142,3 +142,82 @@ proof fn one_more_group(total: Ratio, allowance: Ratio, done: Ratio, next: Ratio
     allowance.plus(both),
   )
 }
+
+// Says that two schools have the same figures, however those are written. Names don't count.
+pub spec fn School.is_like(self, other: School) -> Bool {
+  @students.value().equals(other.students.value())
+    and @last_year_grant.value().equals(other.last_year_grant.value())
+    and are_like_groups(@groups, other.groups)
+    and are_like_allowances(@allowance, other.allowance)
+}
+
+pub spec fn are_like_groups(first: [Group], second: [Group]) -> Bool {
+  first.size == second.size and every at, group in first {
+    group.students.value().equals(second[at].students.value())
+      and group.weight.value().equals(second[at].weight.value())
+  }
+}
+
+pub spec fn are_like_allowances(first: Allowance?, second: Allowance?) -> Bool {
+  a = first else return second is none
+  b = second else return false
+  a.amount.value().equals(b.amount.value())
+    and a.full_up_to.value().equals(b.full_up_to.value())
+    and a.none_from.value().equals(b.none_from.value())
+}
+
+pub proof fn School.likes_are_entitled_alike(self, other: School, base: Ratio) {
+  require @is_like(other)
+  claim @exact_entitlement(base).equals(other.exact_entitlement(base))
+
+  if @allowance is some(a) and other.allowance is some(b) {
+    like_allowances_pay_alike(a, b, @students.value(), other.students.value())
+  }
+
+  (mine, theirs) = (weighted_students(@groups), weighted_students(other.groups))
+  like_groups_weigh_alike(@groups, other.groups)
+  ratio.equal_products(mine, theirs, base, base)
+  ratio.equal_sums(@allowance_due(), other.allowance_due(), mine.times(base), theirs.times(base))
+}
+
+proof fn like_groups_weigh_alike(first: [Group], second: [Group]) {
+  require are_like_groups(first, second)
+  claim weighted_students(first).equals(weighted_students(second))
+
+  if first.last() is some(a) and second.last() is some(b) {
+    (before_a, before_b) = (first[..first.size - 1], second[..second.size - 1])
+    like_groups_weigh_alike(before_a, before_b)
+    ratio.equal_products(a.students.value(), b.students.value(), a.weight.value(), b.weight.value())
+    ratio.equal_sums(
+      weighted_students(before_a),
+      weighted_students(before_b),
+      a.weighted_students(),
+      b.weighted_students(),
+    )
+  }
+}
+
+proof fn like_allowances_pay_alike(a: Allowance, b: Allowance, size_a: Ratio, size_b: Ratio) {
+  require are_like_allowances(a, b), size_a.equals(size_b)
+  claim a.at(size_a).equals(b.at(size_b))
+
+  (low_a, high_a) = (a.full_up_to.value(), a.none_from.value())
+  (low_b, high_b) = (b.full_up_to.value(), b.none_from.value())
+
+  // They're in the same band.
+  ratio.equals_compare_alike(size_a, size_b, low_a, low_b)
+  ratio.equals_compare_alike(high_a, high_b, size_a, size_b)
+
+  // If that's the taper, they're as far along it.
+  (part_a, part_b) = (high_a.minus(size_a), high_b.minus(size_b))
+  (amount_a, amount_b) = (a.amount.value(), b.amount.value())
+  ratio.equal_sums(high_a, high_b, size_a.negated(), size_b.negated())
+  ratio.equal_sums(high_a, high_b, low_a.negated(), low_b.negated())
+  ratio.equal_products(amount_a, amount_b, part_a, part_b)
+  ratio.equal_quotients(
+    amount_a.times(part_a),
+    amount_b.times(part_b),
+    high_a.minus(low_a),
+    high_b.minus(low_b),
+  )
+}

@@ -30,3 +30,16 @@ test "an entitlement adds the weighted groups to the allowance, and rounds nothi
   school.allowance = small_school_allowance()
   expect school.entitlement(number("9001")).equals(weighted.add(over(2_000_000, 19)))
 }
+
+test "the same figures give the same entitlement, however they're written" {
+  students = number(each("120.4", "120.40", "0120.400"))
+  school = School {
+    name: "Banksia",
+    students,
+    groups: [Group { name: "primary", students, weight: number(each("1", "1.00")) }],
+    allowance: Allowance { ..small_school_allowance(), none_from: number(each("300", "300.0")) },
+    last_year_grant: number("0"),
+  }
+
+  expect school.entitlement(number("9000")).equals(over(22_384_400, 19))
+}

@@ -158,7 +158,7 @@ proof fn Position.likes_move_alike(self, other: Position, per_student: Ratio) {
   claim @moved_by(per_student).equals(other.moved_by(per_student))
 
   // The moves are equal, and they start from equal grants.
-  ratio.equal_products(per_student, @students.value(), other.students.value())
+  ratio.equal_products(per_student, per_student, @students.value(), other.students.value())
   ratio.equal_sums(
     @last_year_grant.value(),
     other.last_year_grant.value(),

@@ -114,9 +114,31 @@ pub proof fn equal_sums(a: Ratio, b: Ratio, c: Ratio, d: Ratio) {
   claim a.plus(c).equals(b.plus(d))
 }
 
-pub proof fn equal_products(factor: Ratio, a: Ratio, b: Ratio) {
-  require a.equals(b)
-  claim factor.times(a).equals(factor.times(b))
+pub proof fn equal_products(a: Ratio, b: Ratio, c: Ratio, d: Ratio) {
+  require a.equals(b), c.equals(d)
+  claim a.times(c).equals(b.times(d))
+}
+
+pub proof fn equal_quotients(a: Ratio, b: Ratio, c: Ratio, d: Ratio) {
+  require a.equals(b), c.equals(d), c.top > 0, d.top > 0
+  claim a.over(c).equals(b.over(d))
+
+  equal_products(
+    a,
+    b,
+    Ratio { top: c.bottom, bottom: c.top },
+    Ratio { top: d.bottom, bottom: d.top },
+  )
+}
+
+pub proof fn equals_compare_alike(a: Ratio, b: Ratio, c: Ratio, d: Ratio) {
+  require a.equals(b), c.equals(d)
+  claim a.is_at_most(c) == b.is_at_most(d)
+
+  order_is_transitive(b, a, c)
+  order_is_transitive(b, c, d)
+  order_is_transitive(a, b, d)
+  order_is_transitive(a, d, c)
 }
 
 pub proof fn equals_round_alike(a: Ratio, b: Ratio) {
