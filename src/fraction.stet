@@ -11,7 +11,12 @@ pub Fraction is Shown, FromText {
   is_number = true
   misfit = "must be a plain number, such as 1234.5"
   fn text(self) -> Text { numerals.exact(self) }
-  fn read(text: Str) -> Fraction? { numerals.read(text) }
+  fn read(text: Str) -> Fraction? {
+    claim (result is not none) == numerals.is_plain(text)
+    claim if result is some(number) { number.value() == numerals.meaning(text) }
+
+    numerals.read(text)
+  }
 }
 
 pub type Quantity = Fraction where it.sign() >= 0, "can't be negative"

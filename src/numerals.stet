@@ -3,16 +3,53 @@
 import big { Integer }
 import system
 import ./fraction { Fraction }
+import ./ratio { Ratio, decimal }
+
+spec fn unsigned(text: [u8]) -> [u8] {
+  if text.size > 0 and (text[0] == '-' or text[0] == '+') { text[1..] } else { text }
+}
+
+spec fn before_point(text: [u8]) -> [u8] { text.cut('.').0 }
+
+spec fn after_point(text: [u8]) -> [u8] { text.cut('.').1 else [] }
+
+spec fn digits(text: [u8]) -> [u8] { unsigned(before_point(text)) + after_point(text) }
+
+// Says that it's digits, which may have a sign before them and one point among them.
+pub spec fn is_plain(text: [u8]) -> Bool {
+  digits(text).size > 0 and every byte in digits(text) { '0' <= byte <= '9' }
+}
+
+// The number that a plain decimal stands for.
+pub spec fn meaning(text: [u8]) -> Ratio {
+  size = decimal(value_of_digits(digits(text), 10), after_point(text).size)
+  if text.size > 0 and text[0] == '-' { size.negated() } else { size }
+}
 
 // Reads a plain decimal, such as -12.50. It takes no exponent, since a spreadsheet that writes
 // 1.2E+07 has dropped digits.
 pub fn read(text: Str) -> Fraction? {
+  claim (result is not none) == is_plain(text)
+  claim if result is some(number) { number.value() == meaning(text) }
+
   (whole, after_point) = text.cut('.')
   decimals = after_point else ""
   if not decimals.bytes.all(byte => byte.is_digit()) { return none }
 
   units = try Integer.parse_decimal("{whole}{decimals}", system.no_limit)
   Fraction.decimal(units, decimals.size)
+}
+
+// 120.4 and 120.40 are the same number, and so are 120 and 120.0.
+pub proof fn trailing_zero_changes_nothing(text: [u8]) {
+  require is_plain(text)
+
+  spec longer = if text.has('.') { text + "0" } else { text + ".0" }
+  claim is_plain(longer) and meaning(longer).equals(meaning(text))
+
+  prove before_point(longer) == before_point(text)
+  prove after_point(longer) == after_point(text) + "0"
+  prove digits(longer) == digits(text) + "0"
 }
 
 // Writes a number with nothing lost, as 12.5 if its decimals end and otherwise as 38/3.
