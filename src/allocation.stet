@@ -36,9 +36,13 @@ pub spec fn Terms.puts(self, school: School, position: Position) -> Bool {
     and position.entitlement.value().equals(school.exact_entitlement(@base_per_student.value()))
 }
 
+pub spec fn Terms.puts_all(self, schools: [School], positions: [Position]) -> Bool {
+  positions.size == schools.size
+    and every at, position in positions { @puts(schools[at], position) }
+}
+
 pub fn positions_of(schools: [School], terms: Terms) -> List<Position> {
-  claim result.size == schools.size
-  claim every at, position in result { terms.puts(schools[at], position) }
+  claim terms.puts_all(schools, result)
   claim every at, position in result {
     position.entitlement == schools[at].entitlement(terms.base_per_student)
   }
@@ -46,29 +50,6 @@ pub fn positions_of(schools: [School], terms: Terms) -> List<Position> {
   schools.map(school => {
     Position(school, school.entitlement(terms.base_per_student), terms.max_loss_per_student)
   })
-}
-
-// This carries `allocate`'s promise to like positions back to the schools that they came from.
-pub proof fn Terms.puts_likes_alike(self, a: School, b: School, first: Position, second: Position) {
-  require @puts(a, first), @puts(b, second)
-  claim if a.is_like(b) { first.is_like(second) }
-
-  if a.is_like(b) {
-    base = @base_per_student.value()
-    a.likes_are_entitled_alike(b, base)
-    ratio.equals_compare_alike(
-      first.entitlement.value(),
-      a.exact_entitlement(base),
-      second.entitlement.value(),
-      b.exact_entitlement(base),
-    )
-    ratio.equals_compare_alike(
-      second.entitlement.value(),
-      b.exact_entitlement(base),
-      first.entitlement.value(),
-      a.exact_entitlement(base),
-    )
-  }
 }
 
 pub fn allocate(positions: [Position], terms: Terms) -> Allocation {
@@ -201,6 +182,54 @@ pub spec fn Allocation.pays_likes_alike(self, positions: [Position]) -> Bool {
     every b, second in positions {
       if first.is_like(second) { @grants[a].value() == @grants[b].value() }
     }
+  }
+}
+
+pub spec fn Allocation.pays_like_schools_alike(self, schools: [School]) -> Bool {
+  @grants.size == schools.size and every a, first in schools {
+    every b, second in schools {
+      if first.is_like(second) { @grants[a].value() == @grants[b].value() }
+    }
+  }
+}
+
+pub proof fn like_schools_are_paid_alike(
+  allocation: Allocation,
+  schools: [School],
+  positions: [Position],
+  terms: Terms,
+) {
+  require terms.puts_all(schools, positions), allocation.pays_likes_alike(positions)
+  claim allocation.pays_like_schools_alike(schools)
+
+  prove every a, first in schools {
+    every b, second in schools {
+      if first.is_like(second) { allocation.grants[a].value() == allocation.grants[b].value() }
+    }
+  } by {
+    terms.puts_likes_alike(first, second, positions[a], positions[b])
+  }
+}
+
+proof fn Terms.puts_likes_alike(self, a: School, b: School, first: Position, second: Position) {
+  require @puts(a, first), @puts(b, second)
+  claim if a.is_like(b) { first.is_like(second) }
+
+  if a.is_like(b) {
+    base = @base_per_student.value()
+    a.likes_are_entitled_alike(b, base)
+    ratio.equals_compare_alike(
+      first.entitlement.value(),
+      a.exact_entitlement(base),
+      second.entitlement.value(),
+      b.exact_entitlement(base),
+    )
+    ratio.equals_compare_alike(
+      second.entitlement.value(),
+      b.exact_entitlement(base),
+      first.entitlement.value(),
+      a.exact_entitlement(base),
+    )
   }
 }
 

@@ -5,10 +5,11 @@
 import cli
 import io
 import system
-import ./allocation { Terms }
+import ./allocation
 import ./explanation
 import ./formula { School }
-import ./policy
+import ./policy { Policy }
+import ./ratio { from_cents, whole }
 import ./schools
 import ./summary
 
@@ -45,10 +46,42 @@ fn run(options: Options) -> Report {
     fail BadInput { message: "{options.schools.text()}: line {bad.line}: {bad.message}" }
   }
 
-  report_on(roll, rules.terms())
+  report_on(roll, rules)
 }
 
-fn report_on(roll: [School], terms: Terms) -> Report {
+// These claims restate the main rules from what was read to what's handed to the report, so that
+// they cover the calls in between.
+fn report_on(roll: [School], rules: Policy) -> Report {
+  // The accounts are the policy's. They add up to its budget, and its reserve isn't spent.
+  claim before summary.of_allocation(outcome, _, terms) {
+    rules.sets(terms)
+      and from_cents(100 * outcome.total() + outcome.reserve_cents.value())
+        .equals(rules.budget.value())
+      and rules.reserve.value().is_at_most(from_cents(outcome.reserve_cents.value()))
+  }
+
+  // No school loses more than the policy's maximum for each student.
+  claim before summary.of_allocation(outcome, _, _) {
+    outcome.grants.size == roll.size and every at, school in roll {
+      school.last_year_grant.value()
+        .plus(rules.max_loss_per_student.value().negated().times(school.students.value()))
+        .is_at_most(whole(outcome.grants[at].value()))
+    }
+  }
+
+  // Schools with the same figures get the same grant.
+  claim before summary.of_allocation(outcome, _, _) { outcome.pays_like_schools_alike(roll) }
+
+  // The shortfall is what the policy's budget lacks, to pay for the floors and its reserve.
+  claim before summary.of_shortfall(shortfall, positions, terms) {
+    rules.sets(terms)
+      and terms.puts_all(roll, positions)
+      and shortfall.cents.value() > 0
+      and terms.budget_cents.value() + shortfall.cents.value()
+        == 100 * positions.sum(position => position.floor.value()) + terms.set_aside_cents.value()
+  }
+
+  terms = rules.terms()
   positions = allocation.positions_of(roll, terms)
   outcome = allocation.allocate(positions, terms) catch shortfall {
     var text = summary.of_shortfall(shortfall, positions, terms)
@@ -59,6 +92,7 @@ fn report_on(roll: [School], terms: Terms) -> Report {
     return Report { text, ending: :shortfall }
   }
 
+  proof allocation.like_schools_are_paid_alike(outcome, roll, positions, terms)
   cap = outcome.cap?.published
   var text = summary.of_allocation(outcome, positions, terms)
   for at, school in roll {

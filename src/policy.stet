@@ -4,6 +4,7 @@ import json { Json }
 import ./allocation { Terms }
 import ./formula { Allowance }
 import ./fraction { Fraction, Quantity }
+import ./ratio { from_cents }
 
 // Each weight is named after its column in the schools file. The enrollment columns add up to a
 // school's students, and a loading's column counts some of those students again.
@@ -29,6 +30,8 @@ pub const grant_column = "last_year_grant"
 pub const allowance_column = "allowance"
 
 pub fn read(text: [u8]) -> Policy {
+  claim if succeeds { result.reserve.value().is_at_most(result.budget.value()) }
+
   policy = json.decode_strict<Policy>(text) catch e { fail BadPolicy { message: describe(e) } }
   if policy.fault() is some(message) { fail BadPolicy { message } }
   policy
@@ -59,7 +62,17 @@ pub fn Policy.weighted_columns(self) -> List<Text> {
   @enrollment_weights.keys() + @loading_weights.keys()
 }
 
+// Says that the terms are this policy's, to the cent.
+pub spec fn Policy.sets(self, terms: Terms) -> Bool {
+  from_cents(terms.budget_cents.value()).equals(@budget.value())
+    and from_cents(terms.set_aside_cents.value()).equals(@reserve.value())
+    and terms.max_loss_per_student == @max_loss_per_student
+    and terms.base_per_student == @base_per_student
+}
+
 pub fn Policy.terms(self) -> Terms {
+  claim @sets(result)
+
   Terms {
     budget_cents: in_cents(@budget).nearest(),
     set_aside_cents: in_cents(@reserve).nearest(),

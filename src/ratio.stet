@@ -11,6 +11,8 @@ pub spec fn decimal(units: Int, places: Int) -> Ratio {
   Ratio { top: units, bottom: big.power(10, places) }
 }
 
+pub spec fn from_cents(cents: Int) -> Ratio { Ratio { top: cents, bottom: 100 } }
+
 // The least number that rounds to `n`.
 pub spec fn half_below(n: Int) -> Ratio { Ratio { top: 2 * n - 1, bottom: 2 } }
 
