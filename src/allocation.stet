@@ -94,6 +94,11 @@ pub fn allocate(positions: [Position], terms: Terms) -> Allocation {
     }
   }
 
+  // Of the caps with that many decimals that give these grants, the highest is published.
+  claim if succeeds and result.cap is some(chosen) {
+    chosen.published.is_highest(positions, result.total())
+  }
+
   // While a cap holds schools back, less than a dollar for each school is left unspent.
   claim if succeeds and result.cap is not none {
     spendable - 100 * result.total() < 100 * positions.size

@@ -1,5 +1,5 @@
 import ./examples { number, over, position }
-import ./model { Answer, Cents, LossCents, Sketch }
+import ./model { Answer, Cents, LossCents, ShortCap, Sketch }
 
 fn terms(budget_cents: Int, set_aside_cents: Int = 0) -> Terms {
   Terms {
@@ -83,7 +83,10 @@ fn answer(sketches: [Sketch], loss_cents: Int, budget_cents: Int, set_aside_cent
   :paid(
     allocation.grants.map(grant => small(grant)),
     small(allocation.reserve_cents),
-    allocation.cap.map(chosen => Int(chosen.published.places)),
+    allocation.cap.map(chosen => ShortCap {
+      units: small(chosen.published.units),
+      places: chosen.published.places,
+    }),
   )
 }
 

@@ -8,8 +8,8 @@ pub type LossCents = Int where 0 <= it <= 500
 
 pub data Sketch { student_tenths: Tenths, last_year_cents: Cents, entitlement_cents: Cents }
 
-// `places` is none if there's no cap.
-pub type Answer = short_by(Int) | paid(grants: List<Int>, reserve_cents: Int, places: Int?)
+pub data ShortCap { units: Int, places: Int }
+pub type Answer = short_by(Int) | paid(grants: List<Int>, reserve_cents: Int, cap: ShortCap?)
 
 // A cap of top / bottom dollars.
 data Step { top: Int, bottom: Int }
@@ -51,7 +51,9 @@ pub fn answer(
     (_, next) = waiting.first() else return :paid(grants, reserve_cents, none)
     tied = waiting.filter(((_, step)) => not next.is_before(step))
     if (grants.sum() + tied.size) * 100 > spendable {
-      return :paid(grants, reserve_cents, places_between(last_paid, next))
+      places = places_between(last_paid, next)
+      units = (next.top * Int(10).pow(places) - 1).floor_div(next.bottom)
+      return :paid(grants, reserve_cents, ShortCap { units, places })
     }
 
     for (at, _) in tied { grants[at] += 1 }

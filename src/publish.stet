@@ -33,11 +33,21 @@ pub spec fn is_too_few(places: Int, positions: [Position], total: Int) -> Bool {
   }
 }
 
+// Says that no higher cap with as many decimals makes the grants add up to `total` or less.
+pub spec fn PublishedCap.is_highest(self, positions: [Position], total: Int) -> Bool {
+  every units: Integer {
+    if units.value() > @units.value() {
+      cost_under(positions, decimal(units.value(), @places)) > total
+    }
+  }
+}
+
 pub fn shortest_cap(positions: [Position], limit: Limit) -> PublishedCap {
   spec spent = limit.cost_below.value()
   proved require is_limit(limit, positions, spent)
   claim cost_under(positions, result.value()) == spent
   claim every fewer in 0..result.places { is_too_few(fewer, positions, spent) }
+  claim result.is_highest(positions, spent)
 
   // The caps that cost this much are a range that ends at the limit, so enough places reach into
   // it.
@@ -47,18 +57,22 @@ pub fn shortest_cap(positions: [Position], limit: Limit) -> PublishedCap {
     invariant every fewer in 0..places { is_too_few(fewer, positions, spent) }
 
     candidate = just_below(limit.cap, places)
+    prove every units: Integer {
+      if units.value() > candidate.units.value() {
+        cost_under(positions, decimal(units.value(), places)) > spent
+      }
+    } by {
+      // Any higher one has reached the limit, and pays too much.
+      cap.cost_keeps_order(positions, limit.cap.value(), decimal(units.value(), places))
+    }
+
     if cost(positions, candidate.per_student()).compare(limit.cost_below) == 0 { return candidate }
 
     prove every units: Integer {
       cost_under(positions, decimal(units.value(), places)) != spent
     } by {
-      other = decimal(units.value(), places)
-
       // One that's no higher than the candidate pays too little.
-      cap.cost_keeps_order(positions, other, candidate.value())
-
-      // Any higher one has reached the limit, and pays too much.
-      cap.cost_keeps_order(positions, limit.cap.value(), other)
+      cap.cost_keeps_order(positions, decimal(units.value(), places), candidate.value())
     }
 
     places += 1

@@ -20,6 +20,12 @@ test "a cap whose exact decimals never end is still short" {
   expect published([position("3", last_year: "0", entitlement: "500")], 100) == (334, 1)
 }
 
+test "of the shortest caps, the highest is published" {
+  // The first is paid $10 by any cap from 95 up to 105, and the second $19 by any below -5.
+  expect published([position("0.1", last_year: "0", entitlement: "500")], 10) == (104, 0)
+  expect published([position("0.1", last_year: "20", entitlement: "500")], 19) == (-6, 0)
+}
+
 test "the limit itself is never published" {
   // At a cap of 10, the grant would round up from $10.50.
   school = position("1", last_year: "0.50", entitlement: "500")
