@@ -57,7 +57,7 @@ pub fn allocate(positions: [Position], terms: Terms) -> Allocation {
   spec budget = terms.budget_cents.value()
   spec spendable = budget - terms.set_aside_cents.value()
   spec floors = 100 * positions.sum(position => position.floor.value())
-  spec uncapped = 100 * positions.sum(position => position.due_uncapped())
+  spec uncapped = 100 * cap.cost_uncapped(positions)
 
   // It fails just when the floors are unaffordable, and with the exact shortfall.
   claim if floors > spendable {

@@ -12,6 +12,10 @@ pub spec fn cost_under(positions: [Position], cap: Ratio) -> Int {
   positions.sum(position => position.due_under(cap))
 }
 
+pub spec fn cost_uncapped(positions: [Position]) -> Int {
+  positions.sum(position => position.due_uncapped())
+}
+
 pub fn cost(positions: [Position], cap: Fraction) -> Integer {
   claim result.value() == cost_under(positions, cap.value())
 
@@ -36,15 +40,19 @@ pub spec fn is_limit(limit: Limit, positions: [Position], available: Int) -> Boo
     }
 }
 
-// There has to be a limit, so `available` mustn't pay for the uncapped grants.
 pub fn find_limit(positions: [Position], available: Integer, affordable_cap: Fraction) -> Limit {
   proved require cost_under(positions, affordable_cap.value()) <= available.value()
+  proved require available.value() < cost_uncapped(positions)
   claim is_limit(result, positions, available.value())
+  claim terminates
+  claim never panics except ["deep recursion"]
 
   var low = affordable_cap, high = cap_that_holds_nobody_back(positions)
   loop {
-    // The answer rests on `low` alone. `high` only steers the search.
+    // The answer rests on `low` alone. `high` steers the search, and keeps it from going backward.
     invariant cost_under(positions, low.value()) <= available.value()
+    invariant cost_under(positions, high.value()) > available.value()
+    decreases available.value() - cost_under(positions, low.value())
 
     rise = next_rise(positions, low) else panic("the uncapped grants are unaffordable")
     if cost(positions, rise).compare(available) > 0 {
@@ -61,6 +69,9 @@ pub fn find_limit(positions: [Position], available: Integer, affordable_cap: Fra
 
     // Taking one step at a time would get there too, but only after a step for each dollar.
     middle = rise.add(high).div(Fraction.from_int(2))
+    proof cost_keeps_order(positions, high.value(), rise.value())
+    prove rise.value().is_at_most(middle.value())
+    proof cost_keeps_order(positions, rise.value(), middle.value())
     if cost(positions, middle).compare(available) > 0 {
       (low, high) = (rise, middle)
     } else {
@@ -70,10 +81,26 @@ pub fn find_limit(positions: [Position], available: Integer, affordable_cap: Fra
 }
 
 fn cap_that_holds_nobody_back(positions: [Position]) -> Fraction {
+  claim cost_under(positions, result.value()) == cost_uncapped(positions)
+
   var highest = Fraction.from_int(0)
-  for position in positions {
+  for at, position in positions {
+    invariant every done in positions[..at] {
+      done.due_under(highest.value()) == done.due_uncapped()
+    }
+
     needed = position.cap_for(position.entitlement)
-    if highest.is_below(needed) { highest = needed }
+    proof ratio.equals_round_alike(position.moved_by(needed.value()), position.entitlement.value())
+    proof position.higher_cap_never_pays_less(needed.value(), highest.value())
+    if highest.is_below(needed) {
+      prove every done in positions[..at] {
+        done.due_under(needed.value()) == done.due_uncapped()
+      } by {
+        done.higher_cap_never_pays_less(highest.value(), needed.value())
+      }
+
+      highest = needed
+    }
   }
 
   highest
@@ -82,11 +109,17 @@ fn cap_that_holds_nobody_back(positions: [Position]) -> Fraction {
 // Returns the lowest cap that pays any school more than `cap` does, or none if no cap would.
 fn next_rise(positions: [Position], cap: Fraction) -> Fraction? {
   claim if result is some(rise) { all_hold_until(positions, cap.value(), rise.value()) }
+  claim if result is some(rise) {
+    cost_under(positions, rise.value()) > cost_under(positions, cap.value())
+  } else {
+    cost_under(positions, cap.value()) == cost_uncapped(positions)
+  }
 
   var lowest: Fraction? = none
   for at, position in positions {
     invariant if lowest is some(so_far) {
       all_hold_until(positions[..at], cap.value(), so_far.value())
+        and any_is_paid_more(positions, cap.value(), so_far.value())
     } else {
       every done in positions[..at] { done.due_under(cap.value()) == done.due_uncapped() }
     }
@@ -104,7 +137,28 @@ fn next_rise(positions: [Position], cap: Fraction) -> Fraction? {
     lowest = rise
   }
 
+  proof if lowest is some(rise) { one_rise_costs_more(positions, cap.value(), rise.value()) }
   lowest
+}
+
+spec fn any_is_paid_more(positions: [Position], cap: Ratio, rise: Ratio) -> Bool {
+  any position in positions { position.due_under(rise) > position.due_under(cap) }
+}
+
+proof fn one_rise_costs_more(positions: [Position], cap: Ratio, rise: Ratio) {
+  require any_is_paid_more(positions, cap, rise)
+  claim cost_under(positions, rise) > cost_under(positions, cap)
+
+  if positions.last() is some(last) {
+    others = positions[..positions.size - 1]
+    last.higher_cap_never_pays_less(cap, rise)
+    last.higher_cap_never_pays_less(rise, cap)
+    cost_keeps_order(others, cap, rise)
+    if last.due_under(rise) <= last.due_under(cap) {
+      one_rise_costs_more(others, cap, rise)
+      cost_keeps_order(others, rise, cap)
+    }
+  }
 }
 
 spec fn all_hold_until(positions: [Position], cap: Ratio, limit: Ratio) -> Bool {

@@ -85,16 +85,19 @@ pub spec fn Position.holds_until(self, cap: Ratio, limit: Ratio) -> Bool {
 pub fn Position.next_rise(self, cap: Fraction) -> Fraction? {
   claim (result is none) == (@due_under(cap.value()) == @due_uncapped())
   claim if result is some(rise) { @holds_until(cap.value(), rise.value()) }
+  claim if result is some(rise) { @due_under(rise.value()) > @due_under(cap.value()) }
 
   grant = @grant_under(cap)
   if grant.compare(@rounded_entitlement) >= 0 { return none }
 
-  @cap_for(Fraction { top: grant.mul_int(2).add_int(1), bottom: Integer.from_int(2) })
+  rise = @cap_for(Fraction { top: grant.mul_int(2).add_int(1), bottom: Integer.from_int(2) })
+  proof ratio.nearest_reaches(@moved_by(rise.value()), grant.value() + 1)
+  rise
 }
 
 // Returns the cap at which the school's capped amount is `amount`.
 pub fn Position.cap_for(self, amount: Fraction) -> Fraction {
-  claim @moved_by(result.value()).is_at_most(amount.value())
+  claim @moved_by(result.value()).equals(amount.value())
 
   gain = amount.sub(@last_year_grant)
   cap = gain.div(@students)
