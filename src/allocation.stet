@@ -116,6 +116,10 @@ pub fn allocate(positions: [Position], terms: Terms) -> Allocation {
   // Identical schools get identical grants.
   claim if succeeds { result.pays_likes_alike(positions) }
 
+  // It always gets to an answer. The only recursion is in `big`, which halves very long numbers.
+  claim terminates
+  claim never panics except ["deep recursion"]
+
   spendable_cents = terms.budget_cents.sub(terms.set_aside_cents)
 
   // This cap leaves every school on its floor.

@@ -29,12 +29,14 @@ pub fn cost(positions: [Position], cap: Fraction) -> Integer {
   total
 }
 
-// The lowest cap that's unaffordable, and what the caps just below it cost.
-pub data Limit { cap: Fraction, cost_below: Integer }
+// The lowest cap that's unaffordable, and what the caps just below it cost. `below` is one of
+// those, which shows that there's room for a decimal between the two.
+pub data Limit { cap: Fraction, cost_below: Integer, below: Fraction }
 
 pub spec fn is_limit(limit: Limit, positions: [Position], available: Int) -> Bool {
   spent = limit.cost_below.value()
   spent <= available < cost_under(positions, limit.cap.value()) <= spent + positions.size
+    and cost_under(positions, limit.below.value()) == spent
     and every cap: Fraction {
       limit.cap.value().is_at_most(cap.value()) or cost_under(positions, cap.value()) <= spent
     }
@@ -64,7 +66,7 @@ pub fn find_limit(positions: [Position], available: Integer, affordable_cap: Fra
         cost_holds_below_limit(positions, low.value(), rise.value(), cap.value())
       }
 
-      return Limit { cap: rise, cost_below: cost(positions, low) }
+      return Limit { cap: rise, cost_below: cost(positions, low), below: low }
     }
 
     // Taking one step at a time would get there too, but only after a step for each dollar.

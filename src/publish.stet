@@ -48,11 +48,19 @@ pub fn shortest_cap(positions: [Position], limit: Limit) -> PublishedCap {
   claim cost_under(positions, result.value()) == spent
   claim every fewer in 0..result.places { is_too_few(fewer, positions, spent) }
   claim result.is_highest(positions, spent)
+  claim terminates
+  claim never panics except ["deep recursion"]
 
   // The caps that cost this much are a range that ends at the limit, so enough places reach into
   // it.
+  spec enough = limit.cap.bottom.magnitude.bit_length() + limit.below.bottom.magnitude.bit_length()
+  proof cap.cost_keeps_order(positions, limit.cap.value(), limit.below.value())
+  proof bits_are_enough_places(limit.cap.bottom, limit.below.bottom)
   var places: Size = 0
   loop {
+    invariant places <= enough
+    decreases enough - places
+
     // Every shorter cap has been ruled out.
     invariant every fewer in 0..places { is_too_few(fewer, positions, spent) }
 
@@ -75,6 +83,19 @@ pub fn shortest_cap(positions: [Position], limit: Limit) -> PublishedCap {
       cap.cost_keeps_order(positions, decimal(units.value(), places), candidate.value())
     }
 
+    // With enough places, the candidate would have been in the range.
+    prove places < enough by {
+      if places == enough {
+        fine_step_stays_above(
+          limit.below.value(),
+          limit.cap.value(),
+          candidate.units.value(),
+          big.power(10, places),
+        )
+        cap.cost_keeps_order(positions, limit.below.value(), candidate.value())
+      }
+    }
+
     places += 1
   }
 }
@@ -82,6 +103,7 @@ pub fn shortest_cap(positions: [Position], limit: Limit) -> PublishedCap {
 // Returns the highest cap with this many places that's less than `limit`.
 fn just_below(limit: Fraction, places: Size) -> PublishedCap {
   claim result.places == places and not limit.value().is_at_most(result.value())
+  claim limit.value().is_at_most(decimal(result.units.value() + 1, places))
   claim every units: Integer {
     decimal(units.value(), places).is_at_most(result.value())
       or limit.value().is_at_most(decimal(units.value(), places))
@@ -90,3 +112,22 @@ fn just_below(limit: Fraction, places: Size) -> PublishedCap {
   scale = Fraction.of(Integer.from_int(10).pow(places))
   PublishedCap { units: limit.mul(scale).ceiling().sub_int(1), places }
 }
+
+// Two different fractions are at least 1 / (the product of their bottoms) apart.
+proof fn fine_step_stays_above(low: Ratio, high: Ratio, units: Int, scale: Int) {
+  require not high.is_at_most(low), scale >= low.bottom * high.bottom
+  require high.is_at_most(Ratio { top: units + 1, bottom: scale })
+  claim low.is_at_most(Ratio { top: units, bottom: scale })
+}
+
+proof fn bits_are_enough_places(a: Integer, b: Integer) {
+  require a.value() > 0, b.value() > 0
+
+  spec bits = a.magnitude.bit_length() + b.magnitude.bit_length()
+  claim a.value() * b.value() <= big.power(10, bits)
+
+  big.exponents_add(2, a.magnitude.bit_length(), b.magnitude.bit_length())
+  tens_outgrow_twos(bits)
+}
+
+proof fn tens_outgrow_twos(n: Int) { claim big.power(2, n) <= big.power(10, n) }
