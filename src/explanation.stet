@@ -9,6 +9,7 @@ import ./fraction { Fraction }
 import ./numerals { dollars, exact_dollars, readable, whole_dollars }
 import ./position { Position }
 import ./publish { PublishedCap }
+import ./ratio { whole }
 
 table Reason   | label: Str       | words: Str {
   protected    | "protected"      | "the floor, which is above the entitlement"
@@ -17,17 +18,44 @@ table Reason   | label: Str       | words: Str {
   cut_to_floor | "capped"         | "the floor, which is above the capped amount"
 }
 
+// Says that the grant is what the school is due, under the cap if there is one.
+spec fn is_due(grant: Integer, position: Position, cap: PublishedCap?) -> Bool {
+  grant.value()
+    == if cap is some(chosen) {
+      position.due_under(chosen.value())
+    } else {
+      position.due_uncapped()
+    }
+}
+
 fn reason_for(grant: Integer, position: Position, cap: PublishedCap?) -> Reason {
+  proved require is_due(grant, position, cap)
+  spec paid = grant.value()
+  spec entitlement = position.entitlement.value()
+
+  // The reason's words are true of the grant.
+  claim match result {
+    :protected => paid == position.floor.value() and not whole(paid).is_at_most(entitlement)
+    :entitled => paid == entitlement.nearest()
+    :capped => cap is some(chosen) and paid == position.moved_by(chosen.value()).nearest()
+    :cut_to_floor => cap is some(chosen)
+      and paid == position.floor.value()
+      and not whole(paid).is_at_most(position.moved_by(chosen.value()))
+  }
+
+  // A school is told that it's protected just if it gets more than the formula gives, and that it's
+  // capped just if it gets less.
+  claim (result.label == "protected") == (paid > entitlement.nearest())
+  claim (result.label == "at entitlement") == (paid == entitlement.nearest())
+  claim (result.label == "capped") == (paid < entitlement.nearest())
+
   versus_entitlement = grant.compare(position.rounded_entitlement)
   if versus_entitlement > 0 { return :protected }
   if versus_entitlement == 0 { return :entitled }
 
   chosen = cap else panic("only a cap keeps a grant below its entitlement")
-  if position.capped_amount(chosen.per_student()).nearest() == grant {
-    :capped
-  } else {
-    :cut_to_floor
-  }
+  capped_amount = position.capped_amount(chosen.per_student()).nearest()
+  if grant.compare(capped_amount) == 0 { :capped } else { :cut_to_floor }
 }
 
 pub fn of_grant(
@@ -37,6 +65,19 @@ pub fn of_grant(
   cap: PublishedCap?,
   grant: Integer,
 ) -> Text {
+  proved require terms.puts(school, position), is_due(grant, position, cap)
+
+  // The heading and the row for the grant give the amount, and the reason that's proved of it.
+  claim before section(heading, rows) {
+    any reason_for(grant_, position_, cap_) returned reason {
+      grant_ == grant
+        and position_ == position
+        and cap_ == cap
+        and heading == "{school.name}: {whole_dollars(grant)}, {reason.label}"
+        and any row in rows { row == ["Grant", "{whole_dollars(grant)}, {reason.words}"] }
+    }
+  }
+
   reason = reason_for(grant, position, cap)
   var rows = rows_up_to_floor(school, position, terms)
   if cap is some(chosen) {
@@ -55,6 +96,8 @@ pub fn of_grant(
 
 // For when the floors are unaffordable, and there's no grant.
 pub fn of_floor(school: School, position: Position, terms: Terms) -> Text {
+  proved require terms.puts(school, position)
+
   heading = "{school.name}: a floor of {whole_dollars(position.floor)}"
   section(heading, rows_up_to_floor(school, position, terms))
 }
