@@ -1,10 +1,10 @@
 // The top of the report: where the budget went, and the cap.
 
-import big { Integer }
 import unicode
 import ./allocation { Allocation, Cap, Shortfall, Terms, sum }
 import ./numerals { dollars_from_cents, exact_dollars, whole_dollars }
 import ./position { Position }
+import ./transfers { Transfers }
 
 const grant_rule = """
   A school gets its entitlement, or its capped amount if that is less, to the
@@ -13,6 +13,8 @@ const grant_rule = """
   """
 
 pub fn of_allocation(outcome: Allocation, positions: [Position], terms: Terms) -> Text {
+  proved require outcome.follows_its_cap(positions)
+
   accounts = amounts([
     ["Budget", dollars_from_cents(terms.budget_cents)],
     [
@@ -24,8 +26,8 @@ pub fn of_allocation(outcome: Allocation, positions: [Position], terms: Terms) -
     ["  unspent", dollars_from_cents(outcome.reserve_cents.sub(terms.set_aside_cents))],
   ])
 
-  transfers = describe_transfers(outcome.grants, positions)
-  [accounts, describe_cap(outcome.cap), transfers, grant_rule].join("\n")
+  moved = describe_transfers(transfers.between(outcome.grants, positions))
+  [accounts, describe_cap(outcome.cap), moved, grant_rule].join("\n")
 }
 
 pub fn of_shortfall(shortfall: Shortfall, positions: [Position], terms: Terms) -> Text {
@@ -55,15 +57,12 @@ fn describe_cap(cap: Cap?) -> Text {
   text
 }
 
-// Says what the protection costs, and what the cap saves.
-fn describe_transfers(grants: [Integer], positions: [Position]) -> Text {
-  differences = List.filled_by(grants.size, at => grants[at].sub(positions[at].rounded_entitlement))
-  above = differences.filter(difference => difference.sign() > 0)
-  below = differences.filter(difference => difference.sign() < 0)
+fn describe_transfers(moved: Transfers) -> Text {
+  Transfers { protected, above, capped, below, at_entitlement } = moved
   rows: List<List<Text>> = [
-    ["Protected", "{above.size.with_commas()}", "{whole_dollars(sum(above))} above entitlement"],
-    ["Capped", "{below.size.with_commas()}", "{whole_dollars(sum(below).neg())} below entitlement"],
-    ["At entitlement", "{(grants.size - above.size - below.size).with_commas()}"],
+    ["Protected", protected.with_commas(), "{whole_dollars(above)} above entitlement"],
+    ["Capped", capped.with_commas(), "{whole_dollars(below)} below entitlement"],
+    ["At entitlement", at_entitlement.with_commas()],
   ]
 
   unicode.format_table(rows, [:left, :right, :right])

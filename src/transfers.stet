@@ -1,0 +1,66 @@
+// What the protection costs, and what the cap saves.
+
+import big { Integer }
+import ./position { Position }
+
+// How many schools get more than their entitlement, less, or just that, and the dollars above and
+// below. Each entitlement is taken to the nearest dollar.
+pub data Transfers {
+  protected: Size,
+  above: Integer,
+  capped: Size,
+  below: Integer,
+  at_entitlement: Size,
+}
+
+// How far each grant is above its entitlement.
+spec fn excesses(grants: [Integer], positions: [Position]) -> [Int] {
+  require grants.size == positions.size
+
+  range_list(0, grants.size)
+    .map(at => grants[at].value() - positions[at].entitlement.value().nearest())
+}
+
+pub fn between(grants: [Integer], positions: [Position]) -> Transfers {
+  proved require grants.size == positions.size
+  spec all = excesses(grants, positions)
+  claim result.protected == all.count(excess => excess > 0)
+  claim result.capped == all.count(excess => excess < 0)
+  claim result.at_entitlement == all.count(excess => excess == 0)
+  claim result.above.value() == all.sum(excess => max(excess, 0))
+  claim result.below.value() == all.sum(excess => max(-excess, 0))
+
+  // A reader can reconcile them: each school is counted once, and the dollars above and below are
+  // all that separates the grants from the entitlements.
+  claim result.protected + result.capped + result.at_entitlement == positions.size
+  claim grants.sum(grant => grant.value())
+    == positions.sum(position => position.entitlement.value().nearest())
+      + result.above.value()
+      - result.below.value()
+
+  zero = Integer.from_int(0)
+  var moved = Transfers { protected: 0, above: zero, capped: 0, below: zero, at_entitlement: 0 }
+  for at, grant in grants {
+    spec done = all[..at]
+
+    invariant moved.protected == done.count(excess => excess > 0)
+    invariant moved.capped == done.count(excess => excess < 0)
+    invariant moved.at_entitlement == done.count(excess => excess == 0)
+    invariant moved.above.value() == done.sum(excess => max(excess, 0))
+    invariant moved.below.value() == done.sum(excess => max(-excess, 0))
+
+    difference = grant.sub(positions[at].rounded_entitlement)
+    prove difference.value() == all[at]
+    if difference.sign() > 0 {
+      moved.protected += 1
+      moved.above = moved.above.add(difference)
+    } else if difference.sign() < 0 {
+      moved.capped += 1
+      moved.below = moved.below.sub(difference)
+    } else {
+      moved.at_entitlement += 1
+    }
+  }
+
+  moved
+}
