@@ -8,6 +8,7 @@ import system
 import ./allocation
 import ./explanation
 import ./formula { School }
+import ./numerals
 import ./policy { Policy }
 import ./ratio { from_cents, whole }
 import ./schools
@@ -80,6 +81,23 @@ fn report_on(roll: [School], rules: Policy) -> Report {
       and terms.budget_cents.value() + shortfall.cents.value()
         == 100 * positions.sum(position => position.floor.value()) + terms.set_aside_cents.value()
   }
+
+  // Each school is explained once and in order, with the grant and the cap that the summary
+  // counted.
+  claim before explanation.of_grant(school, _, _, cap, grant) {
+    any summary.of_allocation(outcome, _, _) returned _ {
+      explanation.of_grant.calls.size < roll.size
+        and school == roll[explanation.of_grant.calls.size]
+        and grant == outcome.grants[explanation.of_grant.calls.size]
+        and cap == outcome.cap?.published
+    }
+  }
+
+  claim explanation.of_grant.calls.size == if result.ending is :allocated { roll.size } else { 0 }
+
+  // Whatever was read, there's a report.
+  claim terminates
+  claim never panics except ["deep recursion", numerals.common_factor]
 
   terms = rules.terms()
   positions = allocation.positions_of(roll, terms)

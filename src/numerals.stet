@@ -2,7 +2,7 @@
 
 import big { Integer }
 import system
-import ./fraction { Fraction }
+import ./fraction { Fraction, Positive }
 import ./ratio { Ratio, decimal }
 
 spec fn unsigned(text: [u8]) -> [u8] {
@@ -56,8 +56,14 @@ pub proof fn trailing_zero_changes_nothing(text: [u8]) {
 pub fn exact(number: Fraction) -> Text {
   if all_decimals(number) is some(text) { return text }
 
-  common = Fraction.of(number.top.magnitude.gcd(number.bottom.magnitude).to_integer())
+  common = common_factor(number)
   "{Fraction.of(number.top).div(common).nearest()}/{Fraction.of(number.bottom).div(common).nearest()}"
+}
+
+// `big` has only tested its gcd, so a proof can't know that this is positive.
+fn common_factor(number: Fraction) -> Positive {
+  factor = number.top.magnitude.gcd(number.bottom.magnitude).to_integer()
+  Positive.of(Fraction.of(factor)) else panic("a positive bottom has a positive factor")
 }
 
 // Writes a number for a person, as 1,234.5. If its decimals never end, it's cut off after
@@ -69,11 +75,10 @@ pub fn readable(number: Fraction, places: Size = 2) -> Text {
 
 // Like `readable`, but as -$1,234.50.
 pub fn dollars(amount: Fraction, places: Size = 2) -> Text {
-  if amount.sign() < 0 { return "-{dollars(amount.neg(), places)}" }
-
-  text = readable(amount, places)
+  sign = if amount.sign() < 0 { "-" } else { "" }
+  text = readable(Fraction { top: amount.top.abs(), bottom: amount.bottom }, places)
   has_one_decimal = text.cut('.').1?.size == 1
-  if has_one_decimal { "${text}0" } else { "${text}" }
+  if has_one_decimal { "{sign}${text}0" } else { "{sign}${text}" }
 }
 
 // Like `dollars`, but an amount that's cut off is also given in full, as $12.66… (exactly 38/3).

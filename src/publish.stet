@@ -7,8 +7,11 @@ import ./numerals
 import ./position { Position }
 import ./ratio { Ratio, decimal }
 
+// A cap needs no more places than there are bits in two of `big`'s numbers.
+pub type Places = Int where 0 <= it <= 1 << 55
+
 // 12.75 has 1275 units and 2 places.
-pub data PublishedCap { units: Integer, places: Size }
+pub data PublishedCap { units: Integer, places: Places }
 
 pub spec fn PublishedCap.value(self) -> Ratio { decimal(@units.value(), @places) }
 
@@ -56,7 +59,7 @@ pub fn shortest_cap(positions: [Position], limit: Limit) -> PublishedCap {
   spec enough = limit.cap.bottom.magnitude.bit_length() + limit.below.bottom.magnitude.bit_length()
   proof cap.cost_keeps_order(positions, limit.cap.value(), limit.below.value())
   proof bits_are_enough_places(limit.cap.bottom, limit.below.bottom)
-  var places: Size = 0
+  var places: Places = 0
   loop {
     invariant places <= enough
     decreases enough - places
@@ -101,7 +104,7 @@ pub fn shortest_cap(positions: [Position], limit: Limit) -> PublishedCap {
 }
 
 // Returns the highest cap with this many places that's less than `limit`.
-fn just_below(limit: Fraction, places: Size) -> PublishedCap {
+fn just_below(limit: Fraction, places: Places) -> PublishedCap {
   claim result.places == places and not limit.value().is_at_most(result.value())
   claim limit.value().is_at_most(decimal(result.units.value() + 1, places))
   claim every units: Integer {
