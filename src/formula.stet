@@ -84,6 +84,24 @@ proof fn share_is_within_amount(share: Ratio, amount: Ratio, part: Ratio, span: 
   ratio.scaling_keeps_order(whole(0), share, span)
 }
 
+pub spec fn head_count(groups: [Group]) -> Ratio {
+  last = groups.last() else return whole(0)
+  head_count(groups[..groups.size - 1]).plus(last.students.value())
+}
+
+pub fn students_in(groups: [Group]) -> Fraction {
+  claim result.value() == head_count(groups)
+
+  var total = Fraction.from_int(0)
+  for at, group in groups {
+    invariant total.value() == head_count(groups[..at])
+
+    total = total.add(group.students)
+  }
+
+  total
+}
+
 pub spec fn Group.weighted_students(self) -> Ratio { @students.value().times(@weight.value()) }
 
 spec fn weighted_students(groups: [Group]) -> Ratio {
@@ -152,10 +170,13 @@ pub spec fn School.is_like(self, other: School) -> Bool {
 }
 
 pub spec fn are_like_groups(first: [Group], second: [Group]) -> Bool {
-  first.size == second.size and every at, group in first {
-    group.students.value().equals(second[at].students.value())
-      and group.weight.value().equals(second[at].weight.value())
-  }
+  have_like_counts(first, second)
+    and every at, group in first { group.weight.value().equals(second[at].weight.value()) }
+}
+
+pub spec fn have_like_counts(first: [Group], second: [Group]) -> Bool {
+  first.size == second.size
+    and every at, group in first { group.students.value().equals(second[at].students.value()) }
 }
 
 pub spec fn are_like_allowances(first: Allowance?, second: Allowance?) -> Bool {
@@ -178,6 +199,22 @@ pub proof fn School.likes_are_entitled_alike(self, other: School, base: Ratio) {
   like_groups_weigh_alike(@groups, other.groups)
   ratio.equal_products(mine, theirs, base, base)
   ratio.equal_sums(@allowance_due(), other.allowance_due(), mine.times(base), theirs.times(base))
+}
+
+pub proof fn like_counts_add_up_alike(first: [Group], second: [Group]) {
+  require have_like_counts(first, second)
+  claim head_count(first).equals(head_count(second))
+
+  if first.last() is some(a) and second.last() is some(b) {
+    (before_a, before_b) = (first[..first.size - 1], second[..second.size - 1])
+    like_counts_add_up_alike(before_a, before_b)
+    ratio.equal_sums(
+      head_count(before_a),
+      head_count(before_b),
+      a.students.value(),
+      b.students.value(),
+    )
+  }
 }
 
 proof fn like_groups_weigh_alike(first: [Group], second: [Group]) {

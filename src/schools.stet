@@ -9,19 +9,45 @@ import ./policy { Policy, allowance_column, grant_column, name_column }
 
 pub data BadSchools { line: Int, message: Text }
 
+// Says that the school has a group for each of the policy's weights, and that its students are
+// those who are enrolled, each counted once.
+pub spec fn is_weighted_by(school: School, rules: Policy) -> Bool {
+  enrolled = rules.enrollment_weights.size
+  enrolled <= school.groups.size
+    and have_weights(school.groups[..enrolled], rules.enrollment_weights)
+    and have_weights(school.groups[enrolled..], rules.loading_weights)
+    and school.students.value() == formula.head_count(school.groups[..enrolled])
+}
+
+spec fn have_weights(groups: [Group], weights: Map<Text, Quantity>) -> Bool {
+  groups.size == weights.size and every at, entry in weights.entry_list() {
+    groups[at].name == entry.key and groups[at].weight == entry.value
+  }
+}
+
 pub fn read(text: Str, rules: Policy) -> List<School> {
+  claim if succeeds {
+    every school in result { is_weighted_by(school, rules) }
+  }
+
   read_rows(text, rules) catch csv.ParseError(e) {
     fail BadSchools { line: e.line, message: "{e.kind.message()}" }
   }
 }
 
 fn read_rows(text: Str, rules: Policy) -> List<School> {
+  claim if succeeds {
+    every school in result { is_weighted_by(school, rules) }
+  }
+
   var reader = csv.named_reader(text, ',')
   reader.rename_columns(name => unicode.trim(name))
   check_header(reader, rules)
 
   var schools = List<School>(), first_lines = Map<Text, Int>()
   while reader.next() {
+    invariant every school in schools { is_weighted_by(school, rules) }
+
     // A spreadsheet saves an empty row as commas.
     if reader.row.all(each_cell => each_cell.is_blank()) { continue }
 
@@ -55,14 +81,35 @@ fn check_header(reader: csv.Reader, rules: Policy) {
   }
 }
 
+// Says that `number` is exactly what the row has in that column.
+spec fn is_in_cell(number: Fraction, reader: csv.Reader, column: Str) -> Bool {
+  reader.get(column) is some(text) and number.value() == numerals.meaning(unicode.trim(text))
+}
+
 fn read_school(reader: csv.Reader, rules: Policy) -> School {
+  claim if succeeds { is_weighted_by(result, rules) }
+
+  // Each figure comes from the column that has its name.
+  claim if succeeds { is_in_cell(result.last_year_grant, reader, grant_column) }
+  claim if succeeds {
+    every group in result.groups { is_in_cell(group.students, reader, group.name) }
+  }
+
+  claim if succeeds {
+    result.allowance
+      == if reader.get(allowance_column) is some(text) and not unicode.trim(text).is_empty() {
+        rules.allowances.get(unicode.trim(text))
+      } else {
+        none
+      }
+  }
+
   name = cell(reader, name_column)
   if name.is_empty() { fail refusal(reader, "the school has no name") }
 
   enrolled = read_groups(reader, rules.enrollment_weights)
-  var total = Fraction.from_int(0)
-  for group in enrolled { total = total.add(group.students) }
-  students = Positive.of(total) else fail refusal(reader, "the school has no students")
+  students = Positive.of(formula.students_in(enrolled))
+    else fail refusal(reader, "the school has no students")
 
   loaded = read_groups(reader, rules.loading_weights)
   if loaded.first_where(group => students.is_below(group.students)) is some(group) {
@@ -79,6 +126,11 @@ fn read_school(reader: csv.Reader, rules: Policy) -> School {
 }
 
 fn read_groups(reader: csv.Reader, weights: Map<Text, Quantity>) -> List<Group> {
+  claim if succeeds { have_weights(result, weights) }
+  claim if succeeds {
+    every group in result { is_in_cell(group.students, reader, group.name) }
+  }
+
   weights.map((name, weight) => Group { name, students: read_quantity(reader, name), weight })
 }
 
@@ -90,6 +142,8 @@ fn read_allowance(reader: csv.Reader, rules: Policy) -> Allowance? {
 }
 
 fn read_quantity(reader: csv.Reader, column: Str) -> Quantity {
+  claim if succeeds { is_in_cell(result, reader, column) }
+
   text = cell(reader, column)
   number = numerals.read(text)
     else fail refusal(reader, "{column} must be a plain number, such as 1234.5, not \"{text}\"")
@@ -102,4 +156,22 @@ fn cell(reader: csv.Reader, column: Str) -> Text {
 
 fn refusal(reader: csv.Reader, take message: Text) -> BadSchools {
   BadSchools { line: reader.line, message }
+}
+
+// Two rows that count the same students, and have the same grant and allowance, are like schools.
+pub proof fn same_figures_make_like_schools(a: School, b: School, rules: Policy) {
+  require is_weighted_by(a, rules), is_weighted_by(b, rules)
+  require formula.have_like_counts(a.groups, b.groups)
+  require a.last_year_grant.value().equals(b.last_year_grant.value()), a.allowance == b.allowance
+  claim a.is_like(b)
+
+  enrolled = rules.enrollment_weights.size
+  formula.like_counts_add_up_alike(a.groups[..enrolled], b.groups[..enrolled])
+  prove every at, group in a.groups { group.weight == b.groups[at].weight } by {
+    if at < enrolled {
+      prove a.groups[..enrolled][at].weight == b.groups[..enrolled][at].weight
+    } else {
+      prove a.groups[enrolled..][at - enrolled].weight == b.groups[enrolled..][at - enrolled].weight
+    }
+  }
 }
