@@ -37,6 +37,14 @@ fn read_file(file: cli.File) -> Text {
 }
 
 fn run(options: Options) -> Report {
+  // The report is on just what the two files were read as.
+  claim before report_on(roll, rules) {
+    (last policy.read returned as_read and identical(rules, as_read))
+      and (last schools.read(_, under) returned listed
+        and identical(under, rules)
+        and roll == listed)
+  }
+
   policy_text = read_file(options.policy)
   rules = policy.read(policy_text) catch bad {
     fail BadInput { message: "{options.policy.text()}: {bad.message}" }

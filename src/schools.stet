@@ -25,6 +25,14 @@ spec fn have_weights(groups: [Group], weights: Map<Text, Quantity>) -> Bool {
   }
 }
 
+spec fn have_distinct_names(schools: [School]) -> Bool {
+  every at, school in schools {
+    every earlier in schools[..at] {
+      unicode.name_key(earlier.name) != unicode.name_key(school.name)
+    }
+  }
+}
+
 pub fn read(text: Str, rules: Policy) -> List<School> {
   claim if succeeds {
     every school in result { is_weighted_by(school, rules) }
@@ -40,6 +48,10 @@ fn read_rows(text: Str, rules: Policy) -> List<School> {
     every school in result { is_weighted_by(school, rules) }
   }
 
+  // No school that was read is dropped, and none is funded twice.
+  claim if succeeds { result.size == read_school.calls.size }
+  claim if succeeds { have_distinct_names(result) }
+
   var reader = csv.named_reader(text, ',')
   reader.rename_columns(name => unicode.trim(name))
   check_header(reader, rules)
@@ -47,6 +59,8 @@ fn read_rows(text: Str, rules: Policy) -> List<School> {
   var schools = List<School>(), first_lines = Map<Text, Int>()
   while reader.next() {
     invariant every school in schools { is_weighted_by(school, rules) }
+    invariant every school in schools { first_lines.has(unicode.name_key(school.name)) }
+    invariant have_distinct_names(schools)
 
     // A spreadsheet saves an empty row as commas.
     if reader.row.all(each_cell => each_cell.is_blank()) { continue }
