@@ -26,6 +26,16 @@ test "a spreadsheet's export is read, with its columns in any order" {
     == ["St Mary's, Bourke 5"]
 }
 
+test "a row whose cells hold only spaces is skipped, whatever kind of space" {
+  space = each(" ", "\t", "\u{a0}", "\u{200b}")
+  expect read_example("{header}{space},,{space},,,\n\nA,1,1,1,1,\n").size == 1
+}
+
+test "a row has a cell for each column, so a line of spaces isn't an empty row" {
+  expect why_refused(header + each("A,1,1,1,1\n", "  \n"))
+    == "2: a row has a different number of cells than the header"
+}
+
 test "the allowance column is only needed if the policy has allowances" {
   rules = Policy { ..policy.read(policy_text), allowances: Map() }
   expect read(header.replace(",allowance", "") + "A,1,1,1,1", rules).size == 1
@@ -36,7 +46,7 @@ test "the columns have to be the policy's" {
   expect why_refused("") == `1: the column "school" is missing`
   expect why_refused(header.replace("low_ses", "ses")) == `1: the column "low_ses" is missing`
   expect why_refused("senior," + header) == `1: the policy has no weight for the column "senior"`
-  expect why_refused("primary," + header).starts_with("1: ")
+  expect why_refused(each("primary,", " primary ,") + header) == "1: two columns have the same name"
 }
 
 test "a row that can't be right is refused with its line" {
