@@ -87,7 +87,14 @@ pub fn exact_dollars(amount: Fraction, places: Size = 2) -> Text {
   "{dollars(amount, places)} (exactly {exact(amount)})"
 }
 
-pub fn whole_dollars(amount: Integer) -> Text { dollars(Fraction.of(amount)) }
+// Every grant and floor is written by this.
+pub fn whole_dollars(amount: Integer) -> Text {
+  spec n = amount.value()
+  claim result == if n < 0 { "-$" + decimal_with_commas(-n) } else { "$" + decimal_with_commas(n) }
+
+  size = amount.abs().decimal().with_commas()
+  if amount.sign() < 0 { "-${size}" } else { "${size}" }
+}
 
 pub fn dollars_from_cents(cents: Integer) -> Text { dollars(Fraction.decimal(cents, 2)) }
 

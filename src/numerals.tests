@@ -16,6 +16,25 @@ test "a decimal that's written reads back the same" (units: Int, places: u8) {
   expect number(exact(written)).equals(written)
 }
 
+test "an amount reads back the same without its $ and commas" (units: Int, places: u8) {
+  amount = Fraction.decimal(Integer.from_int(units), places)
+  expect number(dollars(amount).replace("$", "").replace(",", "")).equals(amount)
+}
+
+test "cents are written as dollars, with both digits or neither" (cents: u32) {
+  whole_part = "${Int(cents / 100).with_commas()}"
+  expect dollars_from_cents(Integer.from_int(cents))
+    == if cents % 100 == 0 { whole_part } else { "{whole_part}.{Int(cents % 100).zero_pad(2)}" }
+}
+
+type Divisor = Int where 1 <= it <= 100_000
+
+test "any fraction is written with nothing lost" (top: i32, bottom: Divisor) {
+  text = exact(over(top, bottom))
+  (above, below) = text.cut('/')
+  expect number(above).div(number(below else "1")).equals(over(top, bottom))
+}
+
 test "exact numbers" {
   expect exact(over(1200, 1)) == "1200"
   expect exact(over(0, 7)) == "0"

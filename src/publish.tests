@@ -37,3 +37,16 @@ test "two schools that rise at almost the same cap need many decimals" {
   second = position("1000", last_year: "0", entitlement: "900000")
   expect published([first, second], 1) == (4_999_999, 10)
 }
+
+test "the cap is printed exactly, and with the decimals that it's said to need" (
+  units: Int,
+  places: u8,
+) {
+  // A cap that ended in 0 could have been shorter.
+  if places > 0 and units % 10 == 0 { return }
+
+  chosen = PublishedCap { units: Integer.from_int(units), places }
+  printed = "{chosen}".replace("$", "").replace(",", "")
+  expect number(printed).equals(chosen.per_student())
+  expect (printed.cut('.').1 else "").size == places
+}
