@@ -1,8 +1,10 @@
 #!/usr/bin/env python3
 """Audits the built program's printed report, as a reader with only the inputs would.
 
-The largest run has 10,000 schools, which is more than there are in Australia.
+Every figure that's printed, and every reason, is worked out again here. The largest run
+has 10,000 schools, which is more than there are in Australia.
 """
+import copy
 import math
 import os
 import random
@@ -27,6 +29,18 @@ ALLOWANCES = {
     "small_secondary": (Fraction(336552), 100, Fraction("700.5")),
 }
 HALF = Fraction(1, 2)
+NUMBER = r"-?\$?\d(?:[\d,]*\d)?(?:\.\d+)?(?:/\d+|…)?"
+REASONS = {
+    "protected": ("protected", "the floor, which is above the entitlement"),
+    "entitled": ("at entitlement", "the entitlement, to the nearest dollar"),
+    "capped": ("capped", "the capped amount, to the nearest dollar"),
+    "cut to floor": ("capped", "the floor, which is above the capped amount"),
+}
+reasons_seen = set()
+
+
+def nearest(amount):
+    return math.floor(amount + HALF)
 
 
 def written(number):
@@ -41,27 +55,111 @@ class School:
         low_ses = rng.randint(0, math.floor(self.students))
         allowance = rng.choice(["", *ALLOWANCES])
 
-        weighted = primary + secondary * Fraction("1.2567") + low_ses * Fraction("0.375")
-        self.entitlement = BASE * weighted
+        self.groups = [
+            ("primary", primary, 1),
+            ("secondary", secondary, Fraction("1.2567")),
+            ("low_ses", low_ses, Fraction("0.375")),
+        ]
+        self.entitlement = BASE * sum(count * weight for _, count, weight in self.groups)
+        self.allowance = ALLOWANCES.get(allowance)
         if allowance:
-            amount, start, end = ALLOWANCES[allowance]
+            amount, start, end = self.allowance
             self.entitlement += amount * min(1, max(0, (end - self.students) / (end - start)))
 
         self.last_year = Fraction(round(self.entitlement * rng.randint(88, 106)), 100)
         self.floor = max(0, math.ceil(self.last_year - MAX_LOSS * self.students))
         figures = (self.last_year, primary, secondary, Fraction(low_ses))
+        self.figures = (*figures, allowance)
         self.row = ",".join(map(written, figures)) + "," + allowance
+
+    def twin(self):
+        """Returns an identical school, whose figures are written with more zeros."""
+        twin = copy.copy(self)
+        *cells, allowance = self.row.split(",")
+        longer = ["0" + cell + ("0" if "." in cell else ".00") for cell in cells]
+        twin.row = ",".join([*longer, allowance])
+        return twin
 
     def grant(self, cap):
         amount = self.entitlement
         if cap is not None:
             amount = min(amount, self.last_year + cap * self.students)
-        return max(self.floor, math.floor(amount + HALF))
+        return max(self.floor, nearest(amount))
+
+    def reason(self, cap):
+        grant, entitlement = self.grant(cap), nearest(self.entitlement)
+        if grant >= entitlement:
+            return "protected" if grant > entitlement else "entitled"
+        is_capped_amount = grant == nearest(self.last_year + cap * self.students)
+        return "capped" if is_capped_amount else "cut to floor"
+
+    def lines_up_to_floor(self):
+        yield "Students #", self.students
+        if (self.entitlement * 10**40).denominator == 1:
+            yield "Entitlement #", self.entitlement
+        else:
+            yield "Entitlement # (exactly #)", self.entitlement, self.entitlement
+
+        for name, count, weight in self.groups:
+            if count:
+                yield f"{name} # × # × # = #", count, weight, BASE, count * weight * BASE
+
+        if self.allowance:
+            amount, start, end = self.allowance
+            if self.students <= start:
+                yield "allowance #, in full up to # students", amount, start
+            elif self.students >= end:
+                yield "allowance #, as it ends at # students", 0, end
+            else:
+                due = amount * (end - self.students) / (end - start)
+                working = (amount, end, self.students, end, start, due)
+                yield "allowance # × (# - #) / (# - #) = #", *working
+
+        yield "Last year #", self.last_year
+        least = self.last_year - MAX_LOSS * self.students
+        working = (self.last_year, self.students, MAX_LOSS, least)
+        if least == self.floor:
+            yield "Floor # - # × # = #", *working
+        else:
+            yield "Floor # - # × # = #, raised to #", *working, self.floor
+
+    def lines_of_floor(self, at):
+        yield "School #: a floor of #", at, self.floor
+        yield from self.lines_up_to_floor()
+
+    def lines_of_grant(self, at, cap):
+        grant, reason = self.grant(cap), self.reason(cap)
+        reasons_seen.add(reason)
+        label, words = REASONS[reason]
+        yield f"School #: #, {label}", at, grant
+        yield from self.lines_up_to_floor()
+        if cap is not None:
+            amount = self.last_year + self.students * cap
+            yield "Capped amount # + # × # = #", self.last_year, self.students, cap, amount
+        yield f"Grant #, {words}", grant
+        yield "Change +#" if grant > self.last_year else "Change #", grant - self.last_year
 
 
 def number(text):
     """Reads "-$1,234.50", or the fraction in "$12.66… (exactly 38/3)"."""
     return Fraction(re.sub(r".*exactly |[$,)]", "", text))
+
+
+def shows(text, value):
+    """A number is exact, unless it ends in "…", and then its digits are right as far as they go."""
+    if not text.endswith("…"):
+        return number(text) == value
+    step = Fraction(1, 10 ** len(text[:-1].partition(".")[2]))
+    return text.startswith("-") == (value < 0) and 0 < abs(value) - abs(number(text[:-1])) < step
+
+
+def check(paragraph, expected):
+    """Each expected line is its words, with a # for each number, and then those numbers."""
+    lines, expected = paragraph.splitlines(), list(expected)
+    assert len(lines) == len(expected), (paragraph, expected)
+    for line, (words, *values) in zip(lines, expected):
+        assert " ".join(re.sub(NUMBER, "#", line).split()) == words, (line, words)
+        assert all(map(shows, re.findall(NUMBER, line), values)), (line, values)
 
 
 def run(schools, budget):
@@ -82,6 +180,9 @@ def run(schools, budget):
 
 def audit(schools, budget):
     code, report = run(schools, budget)
+    paragraphs = report.split("\n\n")
+    summary, sections = paragraphs[: -len(schools)], paragraphs[-len(schools) :]
+    counted = "# school" if len(schools) == 1 else "# schools"
     spendable = budget - SET_ASIDE
 
     def found(pattern):
@@ -96,28 +197,60 @@ def audit(schools, budget):
     if floors > spendable:
         assert code == 1 and grants == []
         assert list(map(number, found("Shortfall +(.*)"))) == [floors - spendable]
+        [_, accounts] = summary
+        check(accounts, [
+            (f"Floors of {counted} #", len(schools), floors),
+            ("Reserve set aside #", SET_ASIDE),
+            ("Budget #", budget),
+            ("Shortfall #", floors - spendable),
+        ])
+        for at, school in enumerate(schools):
+            check(sections[at], school.lines_of_floor(at))
         return
 
     assert code == 0
     [reserve] = map(number, found("Reserve +(.*)"))
     assert sum(grants) + reserve == budget and reserve >= SET_ASIDE
-    by_row = {}
+    by_figures = {}
     for school, grant in zip(schools, grants):
         assert grant >= school.last_year - MAX_LOSS * school.students
-        assert by_row.setdefault(school.row, grant) == grant
+        assert by_figures.setdefault(school.figures, grant) == grant
+
+    [accounts, _, transfers, _] = summary
+    check(accounts, [
+        ("Budget #", budget),
+        (f"Grants to {counted} #", len(schools), sum(grants)),
+        ("Reserve #", reserve),
+        ("set aside #", SET_ASIDE),
+        ("unspent #", spendable - sum(grants)),
+    ])
+
+    excesses = [grant - nearest(school.entitlement) for school, grant in zip(schools, grants)]
+    above, below = [e for e in excesses if e > 0], [-e for e in excesses if e < 0]
+    check(transfers, [
+        ("Protected # # above entitlement", len(above), sum(above)),
+        ("Capped # # below entitlement", len(below), sum(below)),
+        ("At entitlement #", excesses.count(0)),
+    ])
+
+    cap_texts = found(r"Cap on gains: (\S+) per student")
+    cap = number(cap_texts[0]) if cap_texts else None
+    assert bool(found("The cap is below zero.*")) == (cap is not None and cap < 0)
+    for at, school in enumerate(schools):
+        check(sections[at], school.lines_of_grant(at, cap))
 
     if cost(None) <= spendable:
         assert found("Cap on gains: none.*") and grants == [s.grant(None) for s in schools]
         return
 
-    [cap_text] = found(r"Cap on gains: (\S+) per student")
+    [cap_text] = cap_texts
     [places] = map(int, found("Decimals needed to publish it: (.*)"))
-    cap = number(cap_text)
     assert len(cap_text.partition(".")[2]) == places
     assert grants == [school.grant(cap) for school in schools]
 
     [limit] = map(number, found(r"The grants would overspend from a cap of (.*)\."))
     assert cost(limit) > spendable and cost(limit - Fraction(1, 10**40)) == sum(grants)
+    assert cost(cap + Fraction(1, 10**places)) > spendable
     if places > 0:
         scale = 10 ** (places - 1)
         for shorter in (math.floor(cap * scale), math.ceil(cap * scale)):
@@ -127,7 +260,7 @@ def audit(schools, budget):
 def audit_budgets(count, seed):
     rng = random.Random(seed)
     schools = [School(rng) for _ in range(count)]
-    schools += rng.choices(schools, k=count // 4)  # These are identical to others.
+    schools += [school.twin() for school in rng.choices(schools, k=count // 4)]
     least = sum(school.floor for school in schools) + SET_ASIDE
     most = sum(school.grant(None) for school in schools) + SET_ASIDE
     between = least + Fraction(rng.randint(0, int(most - least) * 100), 100)
@@ -139,3 +272,4 @@ def audit_budgets(count, seed):
 for small_seed in range(40):
     audit_budgets(1 + small_seed % 10, small_seed)
 audit_budgets(8000, 0)
+assert reasons_seen == set(REASONS), reasons_seen
