@@ -73,6 +73,10 @@ pub proof fn adding_keeps_order(start: Ratio, a: Ratio, b: Ratio) {
   claim a.is_at_most(b) == start.plus(a).is_at_most(start.plus(b))
 }
 
+pub proof fn middle_is_not_below(low: Ratio, high: Ratio) {
+  claim if low.is_at_most(high) { low.is_at_most(low.plus(high).over(whole(2))) }
+}
+
 pub proof fn adding_is_associative(a: Ratio, b: Ratio, c: Ratio) {
   claim a.plus(b).plus(c) == a.plus(b.plus(c))
 }
