@@ -32,6 +32,10 @@ pub const allowance_column = "allowance"
 pub fn read(text: [u8]) -> Policy {
   claim if succeeds { result.reserve.value().is_at_most(result.budget.value()) }
 
+  // Any text is either read or refused.
+  claim terminates
+  claim never panics except ["deep recursion"]
+
   policy = json.decode_strict<Policy>(text) catch e { fail BadPolicy { message: describe(e) } }
   if policy.fault() is some(message) { fail BadPolicy { message } }
   policy

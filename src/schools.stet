@@ -38,6 +38,10 @@ pub fn read(text: Str, rules: Policy) -> List<School> {
     every school in result { is_weighted_by(school, rules) }
   }
 
+  // Any text is either read or refused.
+  claim terminates
+  claim never panics except ["deep recursion", numerals.common_factor]
+
   read_rows(text, rules) catch csv.ParseError(e) {
     fail BadSchools { line: e.line, message: "{e.kind.message()}" }
   }
@@ -61,6 +65,7 @@ fn read_rows(text: Str, rules: Policy) -> List<School> {
     invariant every school in schools { is_weighted_by(school, rules) }
     invariant every school in schools { first_lines.has(unicode.name_key(school.name)) }
     invariant have_distinct_names(schools)
+    invariant has_columns(reader.names, rules)
 
     // A spreadsheet saves an empty row as commas.
     if reader.row.all(each_cell => each_cell.is_blank()) { continue }
@@ -78,8 +83,17 @@ fn read_rows(text: Str, rules: Policy) -> List<School> {
   schools
 }
 
+spec fn has_columns(names: [Text], rules: Policy) -> Bool {
+  names.has(name_column)
+    and names.has(grant_column)
+    and (every column, _ in rules.enrollment_weights { names.has(column) })
+    and every column, _ in rules.loading_weights { names.has(column) }
+}
+
 // A column that the policy doesn't know may hold students who would go unfunded, so it's refused.
 fn check_header(reader: csv.Reader, rules: Policy) {
+  claim if succeeds { has_columns(reader.names, rules) }
+
   var needed: List<Text> = [name_column, grant_column]
   needed.append(rules.weighted_columns())
   if not rules.allowances.is_empty() { needed.push(allowance_column) }
@@ -101,6 +115,7 @@ spec fn is_in_cell(number: Fraction, reader: csv.Reader, column: Str) -> Bool {
 }
 
 fn read_school(reader: csv.Reader, rules: Policy) -> School {
+  proved require has_columns(reader.names, rules), reader.row.size == reader.names.size
   claim if succeeds { is_weighted_by(result, rules) }
 
   // Each figure comes from the column that has its name.
@@ -140,6 +155,7 @@ fn read_school(reader: csv.Reader, rules: Policy) -> School {
 }
 
 fn read_groups(reader: csv.Reader, weights: Map<Text, Quantity>) -> List<Group> {
+  proved require every column, _ in weights { reader.get(column) is not none }
   claim if succeeds { have_weights(result, weights) }
   claim if succeeds {
     every group in result { is_in_cell(group.students, reader, group.name) }
@@ -156,6 +172,7 @@ fn read_allowance(reader: csv.Reader, rules: Policy) -> Allowance? {
 }
 
 fn read_quantity(reader: csv.Reader, column: Str) -> Quantity {
+  proved require reader.get(column) is not none
   claim if succeeds { is_in_cell(result, reader, column) }
 
   text = cell(reader, column)
@@ -165,6 +182,8 @@ fn read_quantity(reader: csv.Reader, column: Str) -> Quantity {
 }
 
 fn cell(reader: csv.Reader, column: Str) -> Text {
+  proved require reader.get(column) is not none
+
   unicode.trim(reader.get(column) else panic("the header was checked"))
 }
 
