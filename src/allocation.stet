@@ -233,12 +233,6 @@ proof fn Terms.puts_likes_alike(self, a: School, b: School, first: Position, sec
       second.entitlement.value(),
       b.exact_entitlement(base),
     )
-    ratio.equals_compare_alike(
-      second.entitlement.value(),
-      b.exact_entitlement(base),
-      first.entitlement.value(),
-      a.exact_entitlement(base),
-    )
   }
 }
 

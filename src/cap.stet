@@ -71,9 +71,13 @@ pub fn find_limit(positions: [Position], available: Integer, affordable_cap: Fra
 
     // Taking one step at a time would get there too, but only after a step for each dollar.
     middle = rise.add(high).div(Fraction.from_int(2))
+
+    // The rise is affordable and `high` isn't, so the middle is past the rise and pays at least as
+    // much.
     proof cost_keeps_order(positions, high.value(), rise.value())
     proof ratio.middle_is_not_below(rise.value(), high.value())
     proof cost_keeps_order(positions, rise.value(), middle.value())
+
     if cost(positions, middle).compare(available) > 0 {
       (low, high) = (rise, middle)
     } else {

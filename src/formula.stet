@@ -152,6 +152,8 @@ proof fn one_more_group(total: Ratio, allowance: Ratio, done: Ratio, next: Ratio
   (earlier, added, both) = (done.times(base), next.times(base), done.plus(next).times(base))
   ratio.equal_sums(total, allowance.plus(earlier), added, added)
   ratio.adding_is_associative(allowance, earlier, added)
+
+  // Paying the base to each group comes to the same as paying it to all of them together.
   ratio.scaling_distributes(done, next, base)
   ratio.equal_sums(allowance, allowance, earlier.plus(added), both)
   ratio.equality_is_transitive(
@@ -197,7 +199,6 @@ pub proof fn School.likes_are_entitled_alike(self, other: School, base: Ratio) {
 
   (mine, theirs) = (weighted_students(@groups), weighted_students(other.groups))
   like_groups_weigh_alike(@groups, other.groups)
-  ratio.equal_products(mine, theirs, base, base)
   ratio.equal_sums(@allowance_due(), other.allowance_due(), mine.times(base), theirs.times(base))
 }
 

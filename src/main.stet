@@ -103,7 +103,7 @@ fn report_on(roll: [School], rules: Policy) -> Report {
 
   claim explanation.of_grant.calls.size == if result.ending is :allocated { roll.size } else { 0 }
 
-  // Whatever was read, there's a report.
+  // Whatever was read, there's a report, as long as `big` gets a gcd right.
   claim terminates
   claim never panics except ["deep recursion", numerals.common_factor]
 

@@ -48,7 +48,6 @@ pub proof fn trailing_zero_changes_nothing(text: [u8]) {
   claim is_plain(longer) and meaning(longer).equals(meaning(text))
 
   prove before_point(longer) == before_point(text)
-  prove after_point(longer) == after_point(text) + "0"
   prove digits(longer) == digits(text) + "0"
 }
 

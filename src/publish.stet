@@ -57,7 +57,6 @@ pub fn shortest_cap(positions: [Position], limit: Limit) -> PublishedCap {
   // The caps that cost this much are a range that ends at the limit, so enough places reach into
   // it.
   spec enough = limit.cap.bottom.magnitude.bit_length() + limit.below.bottom.magnitude.bit_length()
-  proof cap.cost_keeps_order(positions, limit.cap.value(), limit.below.value())
   proof bits_are_enough_places(limit.cap.bottom, limit.below.bottom)
   var places: Places = 0
   loop {

@@ -64,9 +64,6 @@ pub proof fn order_is_transitive(a: Ratio, b: Ratio, c: Ratio) {
 pub proof fn equality_is_transitive(a: Ratio, b: Ratio, c: Ratio) {
   require a.equals(b), b.equals(c)
   claim a.equals(c)
-
-  order_is_transitive(a, b, c)
-  order_is_transitive(c, b, a)
 }
 
 pub proof fn adding_keeps_order(start: Ratio, a: Ratio, b: Ratio) {
@@ -128,23 +125,11 @@ pub proof fn equal_products(a: Ratio, b: Ratio, c: Ratio, d: Ratio) {
 pub proof fn equal_quotients(a: Ratio, b: Ratio, c: Ratio, d: Ratio) {
   require a.equals(b), c.equals(d), c.top > 0, d.top > 0
   claim a.over(c).equals(b.over(d))
-
-  equal_products(
-    a,
-    b,
-    Ratio { top: c.bottom, bottom: c.top },
-    Ratio { top: d.bottom, bottom: d.top },
-  )
 }
 
 pub proof fn equals_compare_alike(a: Ratio, b: Ratio, c: Ratio, d: Ratio) {
   require a.equals(b), c.equals(d)
   claim a.is_at_most(c) == b.is_at_most(d)
-
-  order_is_transitive(b, a, c)
-  order_is_transitive(b, c, d)
-  order_is_transitive(a, b, d)
-  order_is_transitive(a, d, c)
 }
 
 pub proof fn equals_round_alike(a: Ratio, b: Ratio) {
