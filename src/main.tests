@@ -66,6 +66,14 @@ test "a cap below zero is pointed out" with scenarios {
   })
 }
 
+test "a cap of zero isn't called a cut" with scenarios {
+  with_tool(() => {
+    printed = run_with(budget: "6001").stdout
+    expect printed.contains("Cap on gains: $0 per student\nDecimals needed to publish it: 0\n")
+    expect not printed.contains("below zero")
+  })
+}
+
 test "unaffordable floors give the shortfall, and exit with 1" with scenarios {
   with_tool(() => {
     ran = run_with(budget: "5900.99")

@@ -42,6 +42,16 @@ test "the allowance column is only needed if the policy has allowances" {
   expect why_refused(header.replace(",allowance", "")) == `1: the column "allowance" is missing`
 }
 
+test "if the policy has no allowances, their column may be there but has to be empty" {
+  rules = Policy { ..policy.read(policy_text), allowances: Map() }
+  expect read(header + "A,1,1,1,1,", rules).size == 1
+  expect read(header + "A,1,1,1,1,small", rules) fails BadSchools { line: 2, .. }
+}
+
+test "a loading may count every student" {
+  expect why_refused(header + "A,1,1.5,0.50,2,") == "accepted"
+}
+
 test "the columns have to be the policy's" {
   expect why_refused("") == `1: the column "school" is missing`
   expect why_refused(header.replace("low_ses", "ses")) == `1: the column "low_ses" is missing`
