@@ -72,21 +72,62 @@ those few dollars join the reserve. So does any surplus when no cap is needed.
 
 ## What's proved
 
-These hold for any schools and budget, from the figures as they were read to the amounts that are
-handed to the report, in every run that finishes:
+These hold for any policy and schools, up to the amounts that are handed to the report's wording.
 
-- The grants and the reserve add up to the budget exactly, and what was set aside isn't spent.
+Reading:
+
+- A number is read as exactly what its digits say, so 120.4 and 120.40 are equal.
+- A school's counts, last year's grant and allowance come from the columns with those names, and its
+  weights are the policy's. Its students are the sum of its enrollments.
+- No school that's read is dropped, and no two have the same name.
+
+The grants:
+
+- An entitlement is exactly what the formula above gives, and is never negative. An allowance
+  follows its taper, and stays between nothing and its full amount.
+- The grants and the reserve add up to the policy's budget to the cent, and the policy's reserve
+  isn't spent.
 - No school loses more than the maximum for each student, even by rounding, and no grant is negative.
-- Schools with the same students, last year's grant and entitlement get the same grant.
+- Schools with the same counts, last year's grant and allowance get the same grant, however their
+  figures are written. So do any with the same students, last year's grant and entitlement.
 - Grants are refused just when the floors are unaffordable, and the shortfall is exact.
+
+The cap:
+
 - There's a cap only if one is needed, and every grant follows from it by the rule above.
-- No cap spends more without overspending, and none with fewer decimals spends the same.
+- No cap spends more without overspending, and none with fewer decimals spends the same. Of those
+  with as many decimals that do, the highest is published.
 - While there's a cap, less than a dollar for each school is left unspent.
-- An allowance follows its taper exactly, and stays between nothing and its full amount.
+
+The report:
+
+- If there are grants, an explanation is made for each school, once and in order, from its own grant
+  and the published cap. Its heading and its Grant row have that grant's digits.
+- The reason that's chosen for a grant is true of it. A school is called protected just if it gets
+  more than its entitlement to the nearest dollar, and capped just if it gets less.
+- The counts and the totals above and below entitlement are right, and account for the whole
+  difference between the grants and the rounded entitlements.
+
+Whatever text the two files hold, reading it and making the report come to an end without a crash.
+That includes both searches for the cap. It assumes that there's enough memory and stack, and it
+doesn't say how long they take.
+
+## What's checked as it runs
+
+A fraction such as 38/3 is put in its lowest terms for printing by the `big` library's gcd, which
+isn't proved. The program would stop if that gave 0. This is the one exception to "without a crash",
+and no grant depends on it.
 
 ## What's only tested
 
-Reading the two files, adding up a school's students and its entitlement, and the text of the report
-are only tested. So is that the search for the cap ends, and that the program doesn't crash. The
-tests compare the allocation with a model that pays a dollar at a time, and test/audit.py works out
-the printed grants again in Python, for up to 10,000 schools.
+- Which JSON field becomes which part of the policy, how the CSV is split into cells, which rows are
+  skipped as empty, and which files are accepted or refused, with what message.
+- The report's wording and layout: which figure goes beside which label, the sentence for each
+  reason, the working that's shown, and the digits of any amount that may have decimals, including
+  the cap and the reserve. So is each school's explanation when there's a shortfall.
+- The command line, opening the files, putting the report together and printing it, and the exit
+  codes.
+- The speed.
+
+The tests compare the grants and the cap with a model that pays a dollar at a time. test/audit.py
+works out every figure and reason in the printed report again in Python, for up to 10,000 schools.
