@@ -62,8 +62,9 @@ fn run(options: Options) -> Report {
 // they cover the calls in between.
 fn report_on(roll: [School], rules: Policy) -> Report {
   // The accounts are the policy's. They add up to its budget, and its reserve isn't spent.
-  claim before summary.of_allocation(outcome, _, terms) {
+  claim before summary.of_allocation(outcome, positions, terms) {
     rules.sets(terms)
+      and terms.puts_all(roll, positions)
       and from_cents(100 * outcome.total() + outcome.reserve_cents.value())
         .equals(rules.budget.value())
       and rules.reserve.value().is_at_most(from_cents(outcome.reserve_cents.value()))

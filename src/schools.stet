@@ -38,6 +38,8 @@ pub fn read(text: Str, rules: Policy) -> List<School> {
     every school in result { is_weighted_by(school, rules) }
   }
 
+  claim if succeeds { last read_rows returned rows and result == rows }
+
   // Any text is either read or refused.
   claim terminates
   claim never panics except ["deep recursion", numerals.common_factor]
@@ -54,6 +56,10 @@ fn read_rows(text: Str, rules: Policy) -> List<School> {
 
   // No school that was read is dropped, and none is funded twice.
   claim if succeeds { result.size == read_school.calls.size }
+  claim if succeeds {
+    every read_school returned school { result.has(school) }
+  }
+
   claim if succeeds { have_distinct_names(result) }
 
   var reader = csv.named_reader(text, ',')

@@ -14,6 +14,12 @@ const grant_rule = """
 
 pub fn of_allocation(outcome: Allocation, positions: [Position], terms: Terms) -> Text {
   proved require outcome.follows_its_cap(positions)
+  claim before describe_transfers(moved) {
+    last transfers.between(grants, counted) returned totals
+      and grants == outcome.grants
+      and counted == positions
+      and moved == totals
+  }
 
   accounts = amounts([
     ["Budget", dollars_from_cents(terms.budget_cents)],
