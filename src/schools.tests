@@ -76,4 +76,15 @@ test "a row that can't be right is refused with its line" {
   expect why_refused(header + "B,1,000,1,1,1,\n").starts_with("2: ")
 }
 
+test "stray quotes can't join several schools into one" {
+  rows = "\"Acacia,1000,3,0,0,\nBoronia,2000,7,0,0,\nCorrea\",3000,10,0,0,\n"
+  expect why_refused(header + rows)
+    == "2: a quoted cell has a comma and a line break, so a stray quote may have joined two rows"
+}
+
+test "a quoted name may have a comma, or a line break" {
+  name = each("St Mary's, Bourke", "St Mary's\nBourke")
+  expect read_example("{header}\"{name}\",1,1,1,1,\n").map(school => school.name) == [name]
+}
+
 test "no text makes the reader panic" (rows: Text) { _ = why_refused(header + rows) }
