@@ -82,6 +82,27 @@ test "stray quotes can't join several schools into one" {
     == "2: a quoted cell has a comma and a line break, so a stray quote may have joined two rows"
 }
 
+test "wherever two quotes are added, the file is refused or has the same schools" {
+  // The name takes each place among the columns.
+  first = each(0..6)
+  lines = (header + "A,1,2,3,4,small\nB,5,6,7,8,\nC,9,1,2,3,small\n").lines().map(line => {
+    cells = line.split(',').list()
+    (cells[first..] + cells[..first]).join(",")
+  })
+
+  text = lines.join("\n")
+  intended = read_example(text)
+  expect intended.map(school => school.name) == ["A", "B", "C"]
+
+  for start in 0..=text.size {
+    for end in start..=text.size {
+      quoted = "{text[..start]}\"{text[start..end]}\"{text[end..]}"
+      schools = read_example(quoted) catch BadSchools(_) { continue }
+      expect schools == intended
+    }
+  }
+}
+
 test "a quoted name may have a comma, or a line break" {
   name = each("St Mary's, Bourke", "St Mary's\nBourke")
   expect read_example("{header}\"{name}\",1,1,1,1,\n").map(school => school.name) == [name]
