@@ -29,6 +29,7 @@ SPEC.md leaves these open. Each says what the program does today.
 - A policy field or a CSV column that isn't known is refused, since it may be a misspelling or students who would go unfunded.
 - An empty cell isn't taken for 0. Spaces around a cell are dropped, and empty rows are skipped.
 - A line that has anything on it, even a space, needs as many cells as the header.
+- A quoted cell may have a comma or a line break, but not both, since that may be several schools' rows between two stray quotes.
 - Two schools can't have the same name, whatever its case, since that's usually a row that was pasted twice.
 - A loading can't count more students than the school has, so both have to be in one unit, such as full-time equivalents.
 - A school has at most one allowance, which tapers by all of its students.

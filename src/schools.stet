@@ -73,6 +73,7 @@ fn read_rows(text: Str, rules: Policy) -> List<School> {
     // A spreadsheet saves an empty row as commas.
     if reader.row.all(each_cell => each_cell.is_blank()) { continue }
 
+    check_is_one_row(reader)
     school = read_school(reader, rules)
     key = unicode.name_key(school.name)
     if first_lines.get(key) is some(line) {
@@ -109,6 +110,16 @@ fn check_header(reader: csv.Reader, rules: Policy) {
     if not needed.has(name) and name != allowance_column {
       fail refusal(reader, "the policy has no weight for the column \"{name}\"")
     }
+  }
+}
+
+// Two stray quotes make one cell of all that's between them, which may be other schools' rows.
+fn check_is_one_row(reader: csv.Reader) {
+  if reader.row.any(each_cell => each_cell.has('\n') and each_cell.has(',')) {
+    fail refusal(
+      reader,
+      "a quoted cell has a comma and a line break, so a stray quote may have joined two rows",
+    )
   }
 }
 
