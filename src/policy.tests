@@ -44,6 +44,12 @@ test "a name that's misspelled, missing or ambiguous is refused" {
     == "enrollment_weights needs at least one weight"
 }
 
+test "a name with a space at either end is refused, since no cell could match it" {
+  expect refusal("small", "small ") == `the allowance "small " has a space at one end`
+  expect refusal("small", " ") == "an allowance needs a name"
+  expect refusal("low_ses", " low_ses") == `the weight " low_ses" has a space at one end`
+}
+
 test "broken JSON is refused with its place" {
   expect refusal("2000,", "2000").contains("line 4")
   expect refusal("1.25", "1.25,,").contains("line 6")
