@@ -48,6 +48,37 @@ test "if the policy has no allowances, their column may be there but has to be e
   expect read(header + "A,1,1,1,1,small", rules) fails BadSchools { line: 2, .. }
 }
 
+// Tries the word and an empty name, each with and without a space on either side.
+fn each_spelling(word: Str) -> Text {
+  before = each("", " ", "\u{a0}")
+  after = each("", " ", "\u{3000}")
+  "{before}{each("", word)}{after}"
+}
+
+test "a school can claim any allowance that the policy accepts, by writing its name" {
+  name = each_spelling(each("small", "very small"))
+  added = "\"allowances\": \{\"{name}\": \{\"amount\": 7, \"full_up_to\": 1, \"none_from\": 2}, "
+  rules = policy.read(policy_text.replace(`"allowances": {`, added)) catch _ {
+    expect name != "very small"
+    return
+  }
+
+  schools = read("{header}A,1,1,1,1,{name}", rules)
+  expect schools[0].allowance?.amount.equals(number("7")) == true
+}
+
+test "any weight that the policy accepts can have a column, under its name" {
+  replaced = each("primary", "low_ses")
+  name = each_spelling("year 7")
+  rules = policy.read(policy_text.replace(replaced, name)) catch _ {
+    expect name != "year 7"
+    return
+  }
+
+  schools = read("{header.replace(replaced, name)}A,1,1,1,1,", rules)
+  expect schools[0].groups.any(group => group.name == name)
+}
+
 test "a loading may count every student" {
   expect why_refused(header + "A,1,1.5,0.50,2,") == "accepted"
 }
