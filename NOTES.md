@@ -28,6 +28,7 @@ SPEC.md leaves these open. Each says what the program does today.
 - The budget and the reserve may have cents, but not fractions of a cent, and the reserve can't be more than the budget.
 - A policy field or a CSV column that isn't known is refused, since it may be a misspelling or students who would go unfunded.
 - An empty cell isn't taken for 0. Spaces around a cell are dropped, and empty rows are skipped.
+- The name of a weight or an allowance can't be blank or have a space at either end, since no cell could match it.
 - A line that has anything on it, even a space, needs as many cells as the header.
 - A quoted cell may have a comma or a line break, but not both, since that may be several schools' rows between two stray quotes.
 - Two schools can't have the same name, whatever its case, since that's usually a row that was pasted twice.

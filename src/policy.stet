@@ -1,6 +1,7 @@
 // Reads the policy file, which holds all that the schools have in common.
 
 import json { Json }
+import unicode
 import ./allocation { Terms }
 import ./formula { Allowance }
 import ./fraction { Fraction, Quantity }
@@ -49,11 +50,17 @@ fn describe(e: json.Error) -> Text {
 fn Policy.fault(self) -> Text? {
   if @budget.is_below(@reserve) { return "the reserve is more than the budget" }
   if @enrollment_weights.is_empty() { return "enrollment_weights needs at least one weight" }
-  if @allowances.has("") { return "an allowance needs a name" }
+
+  // The schools file's cells are trimmed, so they can only match names that are too.
+  for name, _ in @allowances {
+    if name.is_blank() { return "an allowance needs a name" }
+    if unicode.trim(name) != name { return "the allowance \"{name}\" has a space at one end" }
+  }
 
   var taken = Set<Text>.of([name_column, grant_column, allowance_column])
   for column in @weighted_columns() {
-    if column.is_empty() { return "a weight needs a name" }
+    if column.is_blank() { return "a weight needs a name" }
+    if unicode.trim(column) != column { return "the weight \"{column}\" has a space at one end" }
     if not taken.add(column) {
       return "the weight \"{column}\" has the name of another column"
     }
