@@ -31,6 +31,11 @@ test "a row whose cells hold only spaces is skipped, whatever kind of space" {
   expect read_example("{header}{space},,{space},,,\n\nA,1,1,1,1,\n").size == 1
 }
 
+test "a name that's only spaces is no name, whatever kind of space" {
+  space = each(" ", "\t", "\u{a0}", "\u{200b}", "\u{feff}")
+  expect why_refused("{header}{space},1,1,1,1,\n") == "2: the school has no name"
+}
+
 test "a row has a cell for each column, so a line of spaces isn't an empty row" {
   expect why_refused(header + each("A,1,1,1,1\n", "  \n"))
     == "2: a row has a different number of cells than the header"
