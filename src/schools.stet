@@ -148,7 +148,7 @@ fn read_school(reader: csv.Reader, rules: Policy) -> School {
   }
 
   name = cell(reader, name_column)
-  if name.is_empty() { fail refusal(reader, "the school has no name") }
+  if name.is_blank() { fail refusal(reader, "the school has no name") }
 
   enrolled = read_groups(reader, rules.enrollment_weights)
   students = Positive.of(formula.students_in(enrolled))
