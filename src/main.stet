@@ -70,6 +70,14 @@ fn report_on(roll: [School], rules: Policy) -> Report {
       and rules.reserve.value().is_at_most(from_cents(outcome.reserve_cents.value()))
   }
 
+  // What's reported is just what `allocate` gave on those terms, so its claims on the cap hold too.
+  claim before summary.of_allocation(outcome, positions, terms) {
+    last allocation.allocate(given_positions, given_terms) returned allocated
+      and given_positions == positions
+      and given_terms == terms
+      and outcome == allocated
+  }
+
   // No school loses more than the policy's maximum for each student.
   claim before summary.of_allocation(outcome, _, _) {
     outcome.grants.size == roll.size and every at, school in roll {
