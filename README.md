@@ -31,7 +31,11 @@ The report states the reserve and the cap, and then explains each school:
       Change         +$28,578
 
 It exits with 0 if it made the grants, 1 if it reported a shortfall, 2 for bad input, and 3 if the
-report couldn't be written. 10,000 schools take about a second.
+report couldn't be written. If a pipe's reader stops early, as with `| head`, SIGPIPE ends it quietly,
+which a shell shows as 141.
+
+10,000 schools take about a second. Long decimals are slower: with 26 columns of counts that have 15
+decimals each, they take about 12 seconds.
 
 ## The inputs
 
