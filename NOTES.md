@@ -11,6 +11,9 @@ SPEC.md leaves these open. Each says what the program does today.
 5. **What does "reproducible" mean?** That a school gets its exact grant from the published cap and its own figures, with no other school's. So the cap is solved with the rounding included, and spare dollars aren't handed out afterward to chosen schools.
 6. **Who states the reserve?** Both sides. The analyst may set one aside, and the report adds what couldn't be spent to it, and shows the two parts.
 7. **Is the shortfall measured before or after rounding?** After. Each floor is rounded up to a whole dollar, so the shortfall is the least that would have to be added to the budget.
+8. **Can two schools have the same name?** No, whatever its case, since that's usually a row that was pasted twice. But real schools do share names, such as St Joseph's, and the analyst has to add a town or a number to each. The alternative is a column for a school's ID.
+9. **Should a spreadsheet's blank margins be ignored?** Only empty lines, and rows of empty cells below the header. A row of commas above the header, a column with no name and a line of only spaces are each refused with their line. The alternative is to skip them too.
+10. **Is there a limit on a number's decimals?** No, so that nothing is rounded. But the search slows down as counts get longer or tinier: among 10,000 schools, one whose students have 300 zeros after the point makes it take over a minute. The alternative is to refuse more than, say, 20 decimals.
 
 ## Rules that must always hold
 
@@ -26,14 +29,15 @@ SPEC.md leaves these open. Each says what the program does today.
 
 - If several caps with the fewest decimals give the same grants, the highest is published.
 - The budget and the reserve may have cents, but not fractions of a cent, and the reserve can't be more than the budget.
+- Both files have to be UTF-8. A number in the policy may be in quotes.
 - A policy field or a CSV column that isn't known is refused, since it may be a misspelling or students who would go unfunded.
-- An empty cell isn't taken for 0. Spaces around a cell are dropped, and empty rows are skipped.
+- An empty cell isn't taken for 0. Spaces around a cell are dropped, and empty rows below the header are skipped.
 - The name of a weight or an allowance can't be blank or have a space at either end, since no cell could match it.
 - A line that has anything on it, even a space, needs as many cells as the header.
 - A quoted cell may have a comma or a line break, but not both, since that may be several schools' rows between two stray quotes.
-- Two schools can't have the same name, whatever its case, since that's usually a row that was pasted twice.
+- A school needs a name that isn't blank.
 - A loading can't count more students than the school has, so both have to be in one unit, such as full-time equivalents.
-- A school has at most one allowance, which tapers by all of its students.
+- A school has at most one allowance, which tapers by all of its students. It can't end in a cliff, so `full_up_to` has to be less than `none_from`.
 - A file with no schools puts the whole budget in the reserve.
 - Schools are explained in the order of the file, and groups with no students are left out.
 - With a shortfall, the report shows each school's entitlement and floor.
