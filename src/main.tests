@@ -9,6 +9,9 @@ const three_schools = """
   Correa,3000.01,10,0
   """
 
+const example_policy: Str = embed "../examples/policy.json"
+const example_schools: Str = embed "../examples/schools.csv"
+
 fn policy_with(budget: Str) -> Text {
   `{"budget": BUDGET, "reserve": 100, "max_loss_per_student": 10, "base_per_student": 200, `.replace(
     "BUDGET",
@@ -17,7 +20,11 @@ fn policy_with(budget: Str) -> Text {
 }
 
 fn run_with(budget: Str, schools_csv: Str = three_schools) -> CommandResult {
-  write_file("policy.json", policy_with(budget))
+  run_on(policy_with(budget), schools_csv)
+}
+
+fn run_on(policy_json: Str, schools_csv: Str) -> CommandResult {
+  write_file("policy.json", policy_json)
   write_file("schools.csv", schools_csv)
   run_command("policy.json schools.csv")
 }
@@ -111,6 +118,13 @@ test "bad input names its file, prints no report, and exits with 2" with scenari
       == refused("schools.csv: line 4: the school has no students")
     expect run_command("policy.json lost.csv") == refused("lost.csv: no such file or folder")
     expect run_command("policy.json").exit_code == 2
+  })
+}
+
+test "a total below the schools is refused, and makes no shortfall" with scenarios {
+  with_tool(() => {
+    expect run_on(example_policy, example_schools + "Total,22197000,1054.4,990.6,524,108,\n")
+      == refused(`schools.csv: line 8: the row "Total" looks like a total, not a school`)
   })
 }
 
