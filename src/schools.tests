@@ -1,3 +1,4 @@
+import sim
 import ./examples { number, policy_text }
 
 const header = "school,last_year_grant,primary,secondary,low_ses,allowance\n"
@@ -142,6 +143,64 @@ test "wherever two quotes are added, the file is refused or has the same schools
 test "a quoted name may have a comma, or a line break" {
   name = each("St Mary's, Bourke", "St Mary's\nBourke")
   expect read_example("{header}\"{name}\",1,1,1,1,\n").map(school => school.name) == [name]
+}
+
+fn as_total(line: Int, name: Str) -> Text {
+  "{line}: the row \"{name}\" looks like a total, not a school"
+}
+
+table Word   | text: Str   | marks_total: Bool {
+  total      | "total"     | true
+  totals     | "totals"    | true
+  subtotal   | "subtotal"  | true
+  subtotals  | "subtotals" | false
+  teetotal   | "teetotal"  | false
+  totally    | "totally"   | false
+  hyphenated | "sub-total" | false
+  with_colon | "total:"    | false
+  north      | "north"     | false
+}
+
+// Each bit of `capitals` sets the case of one letter.
+fn spelled(word: Word, capitals: u16) -> Text {
+  var text = ""
+  for at, letter in word.text.char_list() {
+    text.push_char(if ((capitals >> at) & 1) == 1 { unicode.upper_char(letter) } else { letter })
+  }
+
+  text
+}
+
+test "a row is a total just if its last word says so" (first: [Word], last: Word, capitals: u16) {
+  space = sim.one_of([" ", "  ", "\t", "\n", "\u{a0}", "\u{3000}"])
+  name = (first + [last]).map(word => spelled(word, capitals)).join(space)
+
+  // Its figures are the sum of the others', and it may be anywhere among them.
+  var rows: List<Text> = ["A,1,1,1,1,", "B,1,1,1,1,"]
+  at = Sim.below(3)
+  rows.insert(at, "\"{space}{name}{space}\",2,2,2,2,")
+  text = header + rows.join("\n")
+  if last.marks_total {
+    expect why_refused(text) == as_total(at + 2, name)
+  } else {
+    expect read_example(text)[at].name == name
+  }
+}
+
+test "a total is called one even if its figures would be refused too" {
+  figures = each("2,,,,", "2,0,0,0,", "2,1,1,9,", "2,1,1,1,all")
+  expect why_refused("{header}Grand Total,{figures}\n") == as_total(2, "Grand Total")
+}
+
+test "a space that has no width doesn't hide a total" {
+  name = each("Total\u{200b}", "Total \u{200b}", "\u{feff}Total")
+  expect why_refused("{header}{name},1,1,1,1,\n") == as_total(2, name)
+}
+
+test "only the whole of the last word makes a total" {
+  (school, total) = each(("Total Learning College", "North TOTAL"), ("Teetotal", "North SUBTOTAL"))
+  expect why_refused("{header}{school},1,1,1,1,\n") == "accepted"
+  expect why_refused("{header}{school},1,1,1,1,\n{total},1,1,1,1,\n") == as_total(3, total)
 }
 
 test "no text makes the reader panic" (rows: Text) { _ = why_refused(header + rows) }
