@@ -36,6 +36,7 @@ SPEC.md leaves these open. Each says what the program does today.
 - A line that has anything on it, even a space, needs as many cells as the header.
 - A quoted cell may have a comma or a line break, but not both, since that may be several schools' rows between two stray quotes.
 - A school needs a name that isn't blank.
+- In a total's name, a tab, a line break or a no-break space separates words too. A zero-width space doesn't, and is ignored at either end of the last word.
 - A loading can't count more students than the school has, so both have to be in one unit, such as full-time equivalents.
 - A school has at most one allowance, which tapers by all of its students. It can't end in a cliff, so `full_up_to` has to be less than `none_from`.
 - A file with no schools puts the whole budget in the reserve.

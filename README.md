@@ -57,6 +57,11 @@ The schools are CSV, as in [examples/schools.csv](examples/schools.csv). The col
 `last_year_grant`, and one for each weight, which counts its students. If the policy has allowances,
 the column `allowance` names the school's, or is empty.
 
+A row is refused as a total if the last word of its name is "total", "totals" or "subtotal", in any
+case, with spaces separating words. So "Grand Total" is refused, while "Total Learning College" and
+"Teetotal" are schools. **A total under any other name, such as "All schools" or "Total:", is still
+taken for a school,** so remove it first.
+
 ## How a grant is worked out
 
     entitlement    base × each weight × its students, added up, plus the allowance

@@ -149,6 +149,9 @@ fn read_school(reader: csv.Reader, rules: Policy) -> School {
 
   name = cell(reader, name_column)
   if name.is_blank() { fail refusal(reader, "the school has no name") }
+  if is_named_as_total(name) {
+    fail refusal(reader, "the row \"{name}\" looks like a total, not a school")
+  }
 
   enrolled = read_groups(reader, rules.enrollment_weights)
   students = Positive.of(formula.students_in(enrolled))
@@ -166,6 +169,17 @@ fn read_school(reader: csv.Reader, rules: Policy) -> School {
     allowance: read_allowance(reader, rules),
     last_year_grant: read_quantity(reader, grant_column),
   }
+}
+
+// Figures can't show what is a total, since one of two identical schools is the sum of the rest.
+fn is_named_as_total(name: Str) -> Bool {
+  last_word = unicode.words(trim_blanks(name)).last() else return false
+  trim_blanks(last_word).lower_ascii() is "total" | "totals" | "subtotal"
+}
+
+// Unlike `unicode.trim`, this also drops spaces that have no width.
+fn trim_blanks(text: Str) -> Str {
+  unicode.trim_where(text, character => "{character}".is_blank())
 }
 
 fn read_groups(reader: csv.Reader, weights: Map<Text, Quantity>) -> List<Group> {
