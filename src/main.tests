@@ -128,6 +128,15 @@ test "a total below the schools is refused, and makes no shortfall" with scenari
   })
 }
 
+test "the example gets its usual report with a blank margin" with scenarios {
+  with_margin = each(example_schools.replace("\n", ",\n"), ",,,,,,\n{example_schools}")
+  with_tool(() => {
+    usual = run_on(example_policy, example_schools)
+    expect usual.exit_code == 0
+    expect run_on(example_policy, with_margin) == usual
+  })
+}
+
 fn refused(message: Str) -> CommandResult {
   CommandResult { exit_code: 2, stderr: "school-funding: {message}\n" }
 }
