@@ -137,6 +137,23 @@ test "the example gets its usual report with a blank margin" with scenarios {
   })
 }
 
+test "margins may be anywhere, but have to be blank" with scenarios {
+  rules = `{"budget": 30000, "max_loss_per_student": 50, "base_per_student": 1000, `
+    + `"enrollment_weights": {"primary": 1}}`
+  with_tool(() => {
+    usual = run_on(rules, "school,last_year_grant,primary\nAcacia,12000,10\nBoronia,18000,20\n")
+    expect headings(usual) == ["Acacia: $11,500, protected", "Boronia: $18,500, capped"]
+
+    blank = ",,,,,,\n  \n,school,last_year_grant, ,primary,,\n"
+      + ",Acacia,12000,,10, ,\n , \n,Boronia,18000,,20,,\n   \n"
+    expect run_on(rules, blank) == usual
+
+    filled = ",,,\nschool,last_year_grant,primary,\nAcacia,12000,10,\n  \nBoronia,18000,20,7\n"
+    expect run_on(rules, filled)
+      == refused(`schools.csv: line 5: "7" is in column 4, but that column has no name`)
+  })
+}
+
 fn refused(message: Str) -> CommandResult {
   CommandResult { exit_code: 2, stderr: "school-funding: {message}\n" }
 }

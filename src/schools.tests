@@ -37,9 +37,11 @@ test "a name that's only spaces is no name, whatever kind of space" {
   expect why_refused("{header}{space},1,1,1,1,\n") == "2: the school has no name"
 }
 
-test "a row has a cell for each column, so a line of spaces isn't an empty row" {
-  expect why_refused(header + each("A,1,1,1,1\n", "  \n"))
+test "a school's row has a cell for each column, even a blank one, but a line of spaces needn't" {
+  wider = header.replace("\n", ",\n")
+  expect why_refused(each("{header}A,1,1,1,1\n", "{header}A,1,1,1,1,,\n", "{wider}A,1,1,1,1,\n"))
     == "2: a row has a different number of cells than the header"
+  expect read_example(header + "  \n").is_empty()
 }
 
 test "the allowance column is only needed if the policy has allowances" {
@@ -201,6 +203,93 @@ test "only the whole of the last word makes a total" {
   (school, total) = each(("Total Learning College", "North TOTAL"), ("Teetotal", "North SUBTOTAL"))
   expect why_refused("{header}{school},1,1,1,1,\n") == "accepted"
   expect why_refused("{header}{school},1,1,1,1,\n{total},1,1,1,1,\n") == as_total(3, total)
+}
+
+const blanks: List<Text> = ["", " ", "  ", "\t", "\u{a0}", "\u{200b}", `""`]
+
+const plain_sheet: List<Text> = [
+  "school,last_year_grant,primary,secondary,low_ses,allowance",
+  "\"St Mary's\n \nBourke\",1,2,3,4,small",
+  "Wattle,5,6,7,8,",
+]
+
+type Few = Int where 0 <= it <= 4
+
+// Returns the cells of `plain_sheet`, with blank columns and rows added at random. A blank row may
+// be shorter or longer than the header.
+fn with_margins(columns: Few, rows: Few) -> List<List<Text>> {
+  var grid: List<List<Text>> = plain_sheet.map(line => line.split(',').map(text => "{text}"))
+  for _ in 0..columns {
+    at = Sim.below(grid[0].size + 1)
+    for edit cells in grid { cells.insert(at, sim.one_of(blanks)) }
+  }
+
+  for _ in 0..rows {
+    cells = List.filled_by(1 + Sim.below(12), _ => sim.one_of(blanks))
+    grid.insert(Sim.below(grid.size + 1), cells)
+  }
+
+  grid
+}
+
+fn as_csv(grid: [List<Text>]) -> Text {
+  grid.map(cells => cells.join(",")).join(sim.one_of(["\n", "\r\n"]))
+}
+
+fn line_of(text: Str, part: Str) -> Int { 1 + text.cut_text(part).0.count("\n") }
+
+test "blank rows and columns never change which schools are read" (columns: Few, rows: Few) {
+  expect read_example(as_csv(with_margins(columns, rows))) == read_example(plain_sheet.join("\n"))
+}
+
+test "a refusal's line counts the lines that were skipped" (columns: Few, rows: Few) {
+  text = as_csv(with_margins(columns, rows))
+  for (part, mistake, message) in [
+    ("school", "name", `the column "school" is missing`),
+    ("school", "primary", "two columns have the same name"),
+    ("Wattle", "", "the school has no name"),
+    ("Wattle", "Wattle,", "a row has a different number of cells than the header"),
+    ("Wattle,", "", "a row has a different number of cells than the header"),
+    ("Wattle", "Wat\"tle", "an unquoted cell contains a quote"),
+  ] {
+    expect why_refused(text.replace(part, mistake)) == "{line_of(text, part)}: {message}"
+  }
+}
+
+test "no cell that has something in it is ignored" (columns: Few, rows: Few) {
+  var grid = with_margins(columns, rows)
+  before = read_example(as_csv(grid))
+  edit cells = grid[Sim.below(grid.size)]
+  cells[Sim.below(cells.size)] = "9"
+  after = read_example(as_csv(grid)) catch BadSchools(_) { return }
+  expect after != before
+}
+
+test "a cell under a blank name is refused with its own line" (columns: Few, rows: Few) {
+  grid = with_margins(columns, rows)
+  names = grid.first_where(cells => cells.has("school")) else panic("there's a header")
+  for row, cells in grid {
+    if not cells.has("small") and not cells.has("Wattle") { continue }
+
+    for column, name in names {
+      if not blanks.has(name) { continue }
+
+      var filled = copy grid
+      filled[row][column] = "99"
+      text = as_csv(filled)
+      expect why_refused(text)
+        == "{line_of(text, "99")}: \"99\" is in column {column + 1}, but that column has no name"
+    }
+  }
+}
+
+test "a file that's all blank has no header" {
+  expect why_refused(each("\n\n", ",,\n \n")) == `1: the column "school" is missing`
+}
+
+test "a comma in quotes is something, so its row isn't blank" {
+  expect why_refused("{header}\",\",\n")
+    == "2: a row has a different number of cells than the header"
 }
 
 test "no text makes the reader panic" (rows: Text) { _ = why_refused(header + rows) }
