@@ -9,6 +9,12 @@ import ./policy { Policy, allowance_column, grant_column, name_column }
 
 pub data BadSchools { line: Int, message: Text }
 
+// The cells that start on one line of the file, beside the names of their columns.
+type Row { line: Size, names: [Text], cells: [Text] }
+  claim @cells.size == @names.size
+
+fn Row.get(self, column: Str) -> Str? { @cells[try @names.find_where(name => name == column)] }
+
 // Says that the school has a group for each of the policy's weights, and that its students are
 // those who are enrolled, each counted once.
 pub spec fn is_weighted_by(school: School, rules: Policy) -> Bool {
@@ -64,7 +70,7 @@ fn read_rows(text: Str, rules: Policy) -> List<School> {
 
   var reader = csv.named_reader(text, ',')
   reader.rename_columns(name => unicode.trim(name))
-  check_header(reader, rules)
+  check_header(Row { line: reader.line, names: reader.names, cells: reader.names }, rules)
 
   var schools = List<School>(), first_lines = Map<Text, Int>()
   while reader.next() {
@@ -73,11 +79,12 @@ fn read_rows(text: Str, rules: Policy) -> List<School> {
     // A spreadsheet saves an empty row as commas.
     if reader.row.all(each_cell => each_cell.is_blank()) { continue }
 
-    check_is_one_row(reader)
-    school = read_school(reader, rules)
+    row = Row { line: reader.line, names: reader.names, cells: reader.row }
+    check_is_one_row(row)
+    school = read_school(row, rules)
     key = unicode.name_key(school.name)
     if first_lines.get(key) is some(line) {
-      fail refusal(reader, "\"{school.name}\" is already on line {line}")
+      fail refusal(row, "\"{school.name}\" is already on line {line}")
     }
 
     first_lines[key] = reader.line
@@ -95,79 +102,79 @@ spec fn has_columns(names: [Text], rules: Policy) -> Bool {
 }
 
 // A column that the policy doesn't know may hold students who would go unfunded, so it's refused.
-fn check_header(reader: csv.Reader, rules: Policy) {
-  claim if succeeds { has_columns(reader.names, rules) }
+fn check_header(header: Row, rules: Policy) {
+  claim if succeeds { has_columns(header.names, rules) }
 
   var needed: List<Text> = [name_column, grant_column]
   needed.append(rules.weighted_columns())
   if not rules.allowances.is_empty() { needed.push(allowance_column) }
 
   for name in needed {
-    if not reader.names.has(name) { fail refusal(reader, "the column \"{name}\" is missing") }
+    if not header.names.has(name) { fail refusal(header, "the column \"{name}\" is missing") }
   }
 
-  for name in reader.names {
+  for name in header.names {
     if not needed.has(name) and name != allowance_column {
-      fail refusal(reader, "the policy has no weight for the column \"{name}\"")
+      fail refusal(header, "the policy has no weight for the column \"{name}\"")
     }
   }
 }
 
 // Two stray quotes make one cell of all that's between them, which may be other schools' rows.
-fn check_is_one_row(reader: csv.Reader) {
-  if reader.row.any(each_cell => each_cell.has('\n') and each_cell.has(',')) {
+fn check_is_one_row(row: Row) {
+  if row.cells.any(each_cell => each_cell.has('\n') and each_cell.has(',')) {
     fail refusal(
-      reader,
+      row,
       "a quoted cell has a comma and a line break, so a stray quote may have joined two rows",
     )
   }
 }
 
 // Says that `number` is exactly what the row has in that column.
-spec fn is_in_cell(number: Fraction, reader: csv.Reader, column: Str) -> Bool {
-  reader.get(column) is some(text) and number.value() == numerals.meaning(unicode.trim(text))
+spec fn is_in_cell(number: Fraction, row: Row, column: Str) -> Bool {
+  row.get(column) is some(text) and number.value() == numerals.meaning(unicode.trim(text))
 }
 
-fn read_school(reader: csv.Reader, rules: Policy) -> School {
-  proved require has_columns(reader.names, rules), reader.row.size == reader.names.size
+fn read_school(row: Row, rules: Policy) -> School {
+  proved require has_columns(row.names, rules)
   claim if succeeds { is_weighted_by(result, rules) }
 
   // Each figure comes from the column that has its name.
-  claim if succeeds { is_in_cell(result.last_year_grant, reader, grant_column) }
+  claim if succeeds { is_in_cell(result.last_year_grant, row, grant_column) }
   claim if succeeds {
-    every group in result.groups { is_in_cell(group.students, reader, group.name) }
+    every group in result.groups { is_in_cell(group.students, row, group.name) }
   }
 
   claim if succeeds {
     result.allowance
-      == if reader.get(allowance_column) is some(text) and not unicode.trim(text).is_empty() {
+      == if row.get(allowance_column) is some(text) and not unicode.trim(text).is_empty() {
         rules.allowances.get(unicode.trim(text))
       } else {
         none
       }
   }
 
-  name = cell(reader, name_column)
-  if name.is_blank() { fail refusal(reader, "the school has no name") }
+  name = cell(row, name_column)
+  if name.is_blank() { fail refusal(row, "the school has no name") }
   if is_named_as_total(name) {
-    fail refusal(reader, "the row \"{name}\" looks like a total, not a school")
+    fail refusal(row, "the row \"{name}\" looks like a total, not a school")
   }
 
-  enrolled = read_groups(reader, rules.enrollment_weights)
-  students = Positive.of(formula.students_in(enrolled))
-    else fail refusal(reader, "the school has no students")
+  enrolled = read_groups(row, rules.enrollment_weights)
+  students =
+    Positive.of(formula.students_in(enrolled)) else fail refusal(row, "the school has no students")
 
-  loaded = read_groups(reader, rules.loading_weights)
+  loaded = read_groups(row, rules.loading_weights)
   if loaded.first_where(group => students.is_below(group.students)) is some(group) {
-    fail refusal(reader, "{group.name} is more than the school's {students} students")
+    fail refusal(row, "{group.name} is more than the school's {students} students")
   }
 
   School {
     name,
     students,
     groups: enrolled + loaded,
-    allowance: read_allowance(reader, rules),
-    last_year_grant: read_quantity(reader, grant_column),
+    allowance: read_allowance(row, rules),
+    last_year_grant: read_quantity(row, grant_column),
   }
 }
 
@@ -182,42 +189,40 @@ fn trim_blanks(text: Str) -> Str {
   unicode.trim_where(text, character => "{character}".is_blank())
 }
 
-fn read_groups(reader: csv.Reader, weights: Map<Text, Quantity>) -> List<Group> {
-  proved require every column, _ in weights { reader.get(column) is not none }
+fn read_groups(row: Row, weights: Map<Text, Quantity>) -> List<Group> {
+  proved require every column, _ in weights { row.get(column) is not none }
   claim if succeeds { have_weights(result, weights) }
   claim if succeeds {
-    every group in result { is_in_cell(group.students, reader, group.name) }
+    every group in result { is_in_cell(group.students, row, group.name) }
   }
 
-  weights.map((name, weight) => Group { name, students: read_quantity(reader, name), weight })
+  weights.map((name, weight) => Group { name, students: read_quantity(row, name), weight })
 }
 
-fn read_allowance(reader: csv.Reader, rules: Policy) -> Allowance? {
-  name = unicode.trim(try reader.get(allowance_column))
+fn read_allowance(row: Row, rules: Policy) -> Allowance? {
+  name = unicode.trim(try row.get(allowance_column))
   if name.is_empty() { return none }
 
-  rules.allowances.get(name) else fail refusal(reader, "the policy has no allowance \"{name}\"")
+  rules.allowances.get(name) else fail refusal(row, "the policy has no allowance \"{name}\"")
 }
 
-fn read_quantity(reader: csv.Reader, column: Str) -> Quantity {
-  proved require reader.get(column) is not none
-  claim if succeeds { is_in_cell(result, reader, column) }
+fn read_quantity(row: Row, column: Str) -> Quantity {
+  proved require row.get(column) is not none
+  claim if succeeds { is_in_cell(result, row, column) }
 
-  text = cell(reader, column)
+  text = cell(row, column)
   number = numerals.read(text)
-    else fail refusal(reader, "{column} must be a plain number, such as 1234.5, not \"{text}\"")
-  Quantity.of(number) else fail refusal(reader, "{column} can't be negative")
+    else fail refusal(row, "{column} must be a plain number, such as 1234.5, not \"{text}\"")
+  Quantity.of(number) else fail refusal(row, "{column} can't be negative")
 }
 
-fn cell(reader: csv.Reader, column: Str) -> Text {
-  proved require reader.get(column) is not none
+fn cell(row: Row, column: Str) -> Text {
+  proved require row.get(column) is not none
 
-  unicode.trim(reader.get(column) else panic("the header was checked"))
+  unicode.trim(row.get(column) else panic("the header was checked"))
 }
 
-fn refusal(reader: csv.Reader, take message: Text) -> BadSchools {
-  BadSchools { line: reader.line, message }
-}
+fn refusal(row: Row, take message: Text) -> BadSchools { BadSchools { line: row.line, message } }
 
 // Two rows that count the same students, and have the same grant and allowance, are like schools.
 pub proof fn same_figures_make_like_schools(a: School, b: School, rules: Policy) {
