@@ -12,7 +12,6 @@ SPEC.md leaves these open. Each says what the program does today.
 6. **Who states the reserve?** Both sides. The analyst may set one aside, and the report adds what couldn't be spent to it, and shows the two parts.
 7. **Is the shortfall measured before or after rounding?** After. Each floor is rounded up to a whole dollar, so the shortfall is the least that would have to be added to the budget.
 8. **Can two schools have the same name?** No, whatever its case, since that's usually a row that was pasted twice. But real schools do share names, such as St Joseph's, and the analyst has to add a town or a number to each. The alternative is a column for a school's ID.
-9. **Should a spreadsheet's blank margins be ignored?** Only empty lines, and rows of empty cells below the header. A row of commas above the header, a column with no name and a line of only spaces are each refused with their line. The alternative is to skip them too.
 10. **Is there a limit on a number's decimals?** No, so that nothing is rounded. But the search slows down as counts get longer or tinier: among 10,000 schools, one whose students have 300 zeros after the point makes it take over a minute. The alternative is to refuse more than, say, 20 decimals.
 
 ## Rules that must always hold
@@ -24,6 +23,8 @@ SPEC.md leaves these open. Each says what the program does today.
 5. The cap is as generous as the budget allows, so money isn't held back while a higher cap could spend it.
 6. The published cap reproduces every grant, and no cap with fewer decimals does.
 7. Entitlements are exact: nothing is rounded before the grant and its floor.
+8. Adding blank rows or blank columns to a schools file never changes its report.
+9. No cell that has something in it is silently ignored.
 
 ## Other rules
 
@@ -31,9 +32,10 @@ SPEC.md leaves these open. Each says what the program does today.
 - The budget and the reserve may have cents, but not fractions of a cent, and the reserve can't be more than the budget.
 - Both files have to be UTF-8. A number in the policy may be in quotes.
 - A policy field or a CSV column that isn't known is refused, since it may be a misspelling or students who would go unfunded.
-- An empty cell isn't taken for 0. Spaces around a cell are dropped, and empty rows below the header are skipped.
+- An empty cell isn't taken for 0. Spaces around a cell are dropped.
 - The name of a weight or an allowance can't be blank or have a space at either end, since no cell could match it.
-- A line that has anything on it, even a space, needs as many cells as the header.
+- A cell is blank if it has only spaces of any kind, including tabs and zero-width ones, in quotes or not. A comma in quotes isn't blank.
+- A refusal gives the line where its row starts. A misplaced quote, or a cell under a blank name, gives its own line, which is later if a cell before it has a line break.
 - A quoted cell may have a comma or a line break, but not both, since that may be several schools' rows between two stray quotes.
 - A school needs a name that isn't blank.
 - In a total's name, a tab, a line break or a no-break space separates words too. A zero-width space doesn't, and is ignored at either end of the last word.

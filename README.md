@@ -57,6 +57,11 @@ The schools are CSV, as in [examples/schools.csv](examples/schools.csv). The col
 `last_year_grant`, and one for each weight, which counts its students. If the policy has allowances,
 the column `allowance` names the school's, or is empty.
 
+A spreadsheet's blank margins are ignored: any line that has only commas and spaces, and any column
+whose name and cells are all blank. A cell that has something in it under a blank name is refused,
+since it may be students who would go unfunded. A school's row needs as many cells as the header,
+counting the blank ones. A message's line number is the line in the file, counting skipped lines.
+
 A row is refused as a total if the last word of its name is "total", "totals" or "subtotal", in any
 case, with spaces separating words. So "Grand Total" is refused, while "Total Learning College" and
 "Teetotal" are schools. **A total under any other name, such as "All schools" or "Total:", is still
@@ -88,6 +93,8 @@ Reading:
 - A number is read as exactly what its digits say, so 120.4 and 120.40 are equal.
 - A school's counts, last year's grant and allowance come from the columns with those names, and its
   weights are the policy's. Its students are the sum of its enrollments.
+- In a school's row, every cell that isn't blank is in one of those columns or in `school`, and none
+  of those columns comes twice.
 - No school that's read is dropped, and no two have the same name.
 
 The grants:
@@ -130,7 +137,8 @@ and no grant depends on it.
 ## What's only tested
 
 - Which JSON field becomes which part of the policy, how the CSV is split into cells, which rows are
-  skipped as empty, and which files are accepted or refused, with what message.
+  skipped as blank, that blank margins change nothing, which names are totals, and which files are
+  accepted or refused, with what message and line.
 - The report's wording and layout: which figure goes beside which label, the sentence for each
   reason, the working that's shown, and the digits of any amount that may have decimals, including
   the cap and the reserve. So is each school's explanation when there's a shortfall.

@@ -12,6 +12,25 @@ pub data BadSchools { line: Int, message: Text }
 // The cells that start on one line of the file, beside the names of their columns.
 type Row { line: Size, names: [Text], cells: [Text] }
   claim @cells.size == @names.size
+  claim every at, name in @names {
+    if name.is_blank() { @cells[at].is_blank() }
+  }
+
+// A cell under a blank name may hold students who would go unfunded, so it's refused.
+fn Row.new(line: Size, names: [Text], cells: [Text]) -> Row {
+  if cells.size != names.size { fail csv.ParseError { line, kind: :wrong_cell_count } }
+
+  for at, text in cells {
+    if names[at].is_blank() and not text.is_blank() {
+      fail BadSchools {
+        line: line + cells[..at].join("").count("\n"),  // Earlier cells may have line breaks.
+        message: "\"{unicode.trim(text)}\" is in column {at + 1}, but that column has no name",
+      }
+    }
+  }
+
+  Row { line, names, cells }
+}
 
 fn Row.get(self, column: Str) -> Str? { @cells[try @names.find_where(name => name == column)] }
 
@@ -68,18 +87,18 @@ fn read_rows(text: Str, rules: Policy) -> List<School> {
 
   claim if succeeds { have_distinct_names(result) }
 
-  var reader = csv.named_reader(text, ',')
-  reader.rename_columns(name => unicode.trim(name))
-  check_header(Row { line: reader.line, names: reader.names, cells: reader.names }, rules)
+  // A named reader would take a blank row for the header, and refuse one of another length.
+  var reader = csv.reader(text, ',')
+  (header_line, names) = read_header(edit reader)
+  check_header(Row { line: header_line, names, cells: names }, rules)
 
   var schools = List<School>(), first_lines = Map<Text, Int>()
   while reader.next() {
     invariant every school in schools { first_lines.has(unicode.name_key(school.name)) }
 
-    // A spreadsheet saves an empty row as commas.
-    if reader.row.all(each_cell => each_cell.is_blank()) { continue }
+    if are_blank(reader.row) { continue }
 
-    row = Row { line: reader.line, names: reader.names, cells: reader.row }
+    row = Row(reader.line, names, reader.row)
     check_is_one_row(row)
     school = read_school(row, rules)
     key = unicode.name_key(school.name)
@@ -94,6 +113,20 @@ fn read_rows(text: Str, rules: Policy) -> List<School> {
   schools
 }
 
+// A spreadsheet saves an empty row as commas.
+fn are_blank(cells: [Text]) -> Bool { cells.all(text => text.is_blank()) }
+
+// Returns the line and the names of the first row that isn't blank. A blank file has no columns.
+fn read_header(edit reader: csv.Reader) -> (Size, List<Text>) {
+  while reader.next() {
+    if not are_blank(reader.row) {
+      return (reader.line, reader.row.map(name => "{unicode.trim(name)}"))
+    }
+  }
+
+  (1, [])
+}
+
 spec fn has_columns(names: [Text], rules: Policy) -> Bool {
   names.has(name_column)
     and names.has(grant_column)
@@ -101,9 +134,30 @@ spec fn has_columns(names: [Text], rules: Policy) -> Bool {
     and every column, _ in rules.loading_weights { names.has(column) }
 }
 
+// Says that each column that has a name is one that a school is read from, and isn't hidden by an
+// earlier one of the same name.
+spec fn has_no_unread_column(names: [Text], rules: Policy) -> Bool {
+  repeats_no_name(names) and every name in names { name.is_blank() or is_read(name, rules) }
+}
+
+spec fn repeats_no_name(names: [Text]) -> Bool {
+  every at, name in names { name.is_blank() or not names[..at].has(name) }
+}
+
+spec fn is_read(column: Str, rules: Policy) -> Bool {
+  column == name_column
+    or column == grant_column
+    or column == allowance_column
+    or rules.enrollment_weights.has(column)
+    or rules.loading_weights.has(column)
+}
+
 // A column that the policy doesn't know may hold students who would go unfunded, so it's refused.
 fn check_header(header: Row, rules: Policy) {
   claim if succeeds { has_columns(header.names, rules) }
+  claim if succeeds { has_no_unread_column(header.names, rules) }
+
+  check_names_differ(header)
 
   var needed: List<Text> = [name_column, grant_column]
   needed.append(rules.weighted_columns())
@@ -114,8 +168,22 @@ fn check_header(header: Row, rules: Policy) {
   }
 
   for name in header.names {
-    if not needed.has(name) and name != allowance_column {
+    if not name.is_blank() and not needed.has(name) and name != allowance_column {
       fail refusal(header, "the policy has no weight for the column \"{name}\"")
+    }
+  }
+}
+
+fn check_names_differ(header: Row) {
+  claim if succeeds { repeats_no_name(header.names) }
+
+  var seen = Set<Text>()
+  for at, name in header.names {
+    invariant repeats_no_name(header.names[..at])
+    invariant every earlier in header.names[..at] { seen.has(earlier) }
+
+    if not seen.add(name) and not name.is_blank() {
+      fail csv.ParseError { line: header.line, kind: :duplicate_column }
     }
   }
 }
@@ -136,7 +204,7 @@ spec fn is_in_cell(number: Fraction, row: Row, column: Str) -> Bool {
 }
 
 fn read_school(row: Row, rules: Policy) -> School {
-  proved require has_columns(row.names, rules)
+  proved require has_columns(row.names, rules), has_no_unread_column(row.names, rules)
   claim if succeeds { is_weighted_by(result, rules) }
 
   // Each figure comes from the column that has its name.
