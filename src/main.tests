@@ -154,6 +154,16 @@ test "margins may be anywhere, but have to be blank" with scenarios {
   })
 }
 
+test "a budget of true, or an amount in a list, is told to be a number" with scenarios {
+  advice = "must be a plain number, such as 1234.5"
+  with_tool(() => {
+    expect run_on(example_policy.replace("22400000", "true"), example_schools)
+      == refused(`policy.json: "budget": ` + advice)
+    expect run_on(example_policy.replace("150000", "[150000]"), example_schools)
+      == refused(`policy.json: "allowances.small_primary.amount": ` + advice)
+  })
+}
+
 fn refused(message: Str) -> CommandResult {
   CommandResult { exit_code: 2, stderr: "school-funding: {message}\n" }
 }
