@@ -32,6 +32,32 @@ test "a number that's out of range is refused" {
   expect refusal("300", "15") == `"allowances.small": full_up_to has to be less than none_from`
 }
 
+test "wherever a number is needed, any other value is told to be one" {
+  value = each("true", "false", "[]", "[1]", `{}`, `{"top": 1, "bottom": 2}`, `"many"`)
+  for (field, written) in [
+    ("budget", "1000000.50"),
+    ("reserve", "2000"),
+    ("max_loss_per_student", "150"),
+    ("base_per_student", "9000"),
+    ("enrollment_weights.secondary", "1.25"),
+    ("loading_weights.low_ses", "0.3"),
+    ("allowances.small.amount", "150000"),
+    ("allowances.small.full_up_to", "15"),
+    ("allowances.small.none_from", "300"),
+  ] {
+    name = field.cut_last('.').1 else field
+    expect refusal("\"{name}\": {written}", "\"{name}\": {value}")
+      == "\"{field}\": must be a plain number, such as 1234.5"
+  }
+}
+
+test "where an object is needed, a number isn't asked for" {
+  value = each("true", "[1]", "1")
+  expect refusal(`{"low_ses": 0.3}`, value) == `"loading_weights": must be an object`
+  expect refusal(`"small":`, "\"tiny\": {value}, \"small\":")
+    == `"allowances.tiny": must be an object`
+}
+
 test "a name that's misspelled, missing or ambiguous is refused" {
   expect refusal("reserve", "reserves").contains("reserves")
   expect refusal(`"max_loss_per_student": 150,`, "") == `"max_loss_per_student": is needed`
