@@ -44,7 +44,11 @@ pub fn read(text: [u8]) -> Policy {
 
 // An error's own text is for logs, and leaves out the names of weights and allowances.
 fn describe(e: json.Error) -> Text {
-  if e.path.is_empty() { "{e}" } else { "\"{e.path}\": {e.reason}" }
+  if e.path.is_empty() { return "{e}" }
+
+  // The library asks for a string because a Fraction is read from text. No field needs a real one.
+  reason = if "{e.reason}" == "must be a string" { "{Fraction.misfit}" } else { "{e.reason}" }
+  "\"{e.path}\": {reason}"
 }
 
 fn Policy.fault(self) -> Text? {
