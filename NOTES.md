@@ -2,17 +2,7 @@
 
 ## Open questions
 
-SPEC.md leaves these open. Each says what the program does today.
-
-1. **Is the cap in dollars per student, or a percentage?** Dollars per student, like the maximum loss.
-2. **Which students does "per student" count?** This year's, since last year's aren't among the inputs. So the floor and the cap apply to a school's whole grant: a school that has shrunk is still protected, and growth in enrollment counts as a gain.
-3. **What about a school that's new, or closed?** A new school needs a notional grant for last year, because with 0 its whole grant counts as a gain and is capped. A school with no students is refused, because it could never lose a dollar.
-4. **What if the budget covers the floors, but not a cap of zero?** The cap goes below zero, and becomes a common cut per student that stops at each school's floor.
-5. **What does "reproducible" mean?** That a school gets its exact grant from the published cap and its own figures, with no other school's. So the cap is solved with the rounding included, and spare dollars aren't handed out afterward to chosen schools.
-6. **Who states the reserve?** Both sides. The analyst may set one aside, and the report adds what couldn't be spent to it, and shows the two parts.
-7. **Is the shortfall measured before or after rounding?** After. Each floor is rounded up to a whole dollar, so the shortfall is the least that would have to be added to the budget.
-8. **Can two schools have the same name?** No, whatever its case, since that's usually a row that was pasted twice. But real schools do share names, such as St Joseph's, and the analyst has to add a town or a number to each. The alternative is a column for a school's ID.
-10. **Is there a limit on a number's decimals?** No, so that nothing is rounded. But the search slows down as counts get longer or tinier: among 10,000 schools, one whose students have 300 zeros after the point makes it take over a minute. The alternative is to refuse more than, say, 20 decimals.
+None.
 
 ## Rules that must always hold
 
@@ -28,6 +18,15 @@ SPEC.md leaves these open. Each says what the program does today.
 
 ## Other rules
 
+- The cap is in dollars per student, like the maximum loss, and isn't a percentage.
+- For a file that gives only this year's students, as every file does today, "per student" counts those. So the floor and the cap apply to a school's whole grant: a school that has shrunk is still protected, and growth in enrollment counts as a gain.
+- In such a file, a new school needs a notional grant for last year, because with 0 its whole grant counts as a gain and is capped. A school with no students is refused, because it could never lose a dollar.
+- If the budget covers the floors but not a cap of zero, the cap goes below zero, and becomes a common cut per student that stops at each school's floor.
+- A cap is reproducible if a school gets its exact grant from it and its own figures, with no other school's. So the cap is solved with the rounding included, and spare dollars aren't handed out afterward to chosen schools.
+- The analyst may set a reserve aside. The report adds what couldn't be spent to it, and shows the two parts.
+- The shortfall is measured after each floor is rounded up to a whole dollar, so it's the least that would have to be added to the budget.
+- No two schools may have the same name, whatever its case, since that's usually a row that was pasted twice. If real schools share one, the analyst adds a town or a number to each.
+- A number may have any number of decimals, so that nothing is rounded. The search slows down as counts get longer or tinier: among 10,000 schools, one whose students have 300 zeros after the point makes it take over a minute.
 - If several caps with the fewest decimals give the same grants, the highest is published.
 - The budget and the reserve may have cents, but not fractions of a cent, and the reserve can't be more than the budget.
 - Both files have to be UTF-8. A number in the policy may be in quotes.

@@ -57,6 +57,13 @@ The schools are CSV, as in [examples/schools.csv](examples/schools.csv). The col
 `last_year_grant`, and one for each weight, which counts its students. If the policy has allowances,
 the column `allowance` names the school's, or is empty.
 
+The file gives only this year's students, so the floor and the cap apply to a school's whole grant.
+Beware of two results:
+
+- **Growth in enrollment counts as a gain,** so the money for a school's extra students is capped too.
+- **A new school with 0 for last year's grant has its whole grant capped.** Give it a notional grant
+  for last year.
+
 A spreadsheet's blank margins are ignored: any line that has only commas and spaces, and any column
 whose name and cells are all blank. A cell that has something in it under a blank name is refused,
 since it may be students who would go unfunded. A school's row needs as many cells as the header,
@@ -82,7 +89,7 @@ a school can work out its exact grant from that cap and its own figures.
 If several schools would reach their next dollar at the same cap, and the budget can't pay them all,
 those few dollars join the reserve. So does any surplus when no cap is needed.
 
-[NOTES.md](NOTES.md) lists the choices that the specification left open.
+[NOTES.md](NOTES.md) has the rules that settle what the specification left open.
 
 ## What's proved
 
