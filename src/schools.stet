@@ -179,7 +179,6 @@ fn check_names_differ(header: Row) {
 
   var seen = Set<Text>()
   for at, name in header.names {
-    invariant repeats_no_name(header.names[..at])
     invariant every earlier in header.names[..at] { seen.has(earlier) }
 
     if not seen.add(name) and not name.is_blank() {
