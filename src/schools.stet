@@ -32,7 +32,14 @@ fn Row.new(line: Size, names: [Text], cells: [Text]) -> Row {
   Row { line, names, cells }
 }
 
-fn Row.get(self, column: Str) -> Str? { @cells[try @names.find_where(name => name == column)] }
+fn Row.get(self, column: Str) -> Str? {
+  claim (result is not none) == @names.has(column)
+  claim if result is some(text) {
+    any at, name in @names { name == column and text == @cells[at] }
+  }
+
+  @cells[try @names.find_where(name => name == column)]
+}
 
 // Says that the school has a group for each of the policy's weights, and that its students are
 // those who are enrolled, each counted once.
