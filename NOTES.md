@@ -7,20 +7,28 @@ None.
 ## Rules that must always hold
 
 1. The grants and the stated reserve add up to the budget exactly.
-2. No school gets less than its protected floor, even by a cent of rounding.
-3. Identical schools get identical grants.
+2. No school gets less than its protected floor, even by a cent of rounding. The maximum loss is measured from the baseline.
+3. Identical schools get identical grants. To be identical, they also need the same students last year.
 4. If the floors are unaffordable, no grants are made, and the exact shortfall is reported.
 5. The cap is as generous as the budget allows, so money isn't held back while a higher cap could spend it.
 6. The published cap reproduces every grant, and no cap with fewer decimals does.
-7. Entitlements are exact: nothing is rounded before the grant and its floor.
+7. Entitlements and baselines are exact: nothing is rounded before the grant and its floor.
 8. Adding blank rows or blank columns to a schools file never changes its report.
 9. No cell that has something in it is silently ignored.
+10. A change in enrollment alone is neither a gain nor a loss. If a continuing school got exactly what this formula gives for last year's students, and all its counts have changed in the same proportion, its baseline is exactly its entitlement.
+11. Whenever grants are made, a new school gets its entitlement to the nearest dollar, and a closed school gets nothing.
+12. Adding the column `last_year_students` with every school's students unchanged changes no grant, cap or shortfall.
 
 ## Other rules
 
 - The cap is in dollars per student, like the maximum loss, and isn't a percentage.
-- For a file that gives only this year's students, as every file does today, "per student" counts those. So the floor and the cap apply to a school's whole grant: a school that has shrunk is still protected, and growth in enrollment counts as a gain.
+- "Per student" always counts this year's students.
+- In a file without `last_year_students`, the baseline is last year's grant. So the floor and the cap apply to a school's whole grant: a school that has shrunk is still protected, and growth in enrollment counts as a gain.
 - In such a file, a new school needs a notional grant for last year, because with 0 its whole grant counts as a gain and is capped. A school with no students is refused, because it could never lose a dollar.
+- In a file with the column, a school with no students in both years is refused as having none, whatever its last year's grant.
+- A closed school's allowance pays nothing, but still has to be one of the policy's.
+- No weight may be named `last_year_students`, whether or not the file has that column.
+- The two parts of a "Change" are exact, and are cut off with "…" if their decimals never end. So as printed, they may add up to a cent less than the whole.
 - If the budget covers the floors but not a cap of zero, the cap goes below zero, and becomes a common cut per student that stops at each school's floor.
 - A cap is reproducible if a school gets its exact grant from it and its own figures, with no other school's. So the cap is solved with the rounding included, and spare dollars aren't handed out afterward to chosen schools.
 - The analyst may set a reserve aside. The report adds what couldn't be spent to it, and shows the two parts.
