@@ -1,6 +1,7 @@
 // Fits the grants to the budget.
 
 import big { Integer }
+import ./baseline
 import ./cap { cost_under }
 import ./formula { School }
 import ./fraction { Fraction, Quantity }
@@ -32,7 +33,7 @@ pub spec fn Terms.applies_to(self, position: Position) -> Bool {
 pub spec fn Terms.puts(self, school: School, position: Position) -> Bool {
   @applies_to(position)
     and position.students == school.students
-    and position.last_year_grant == school.last_year_grant
+    and position.baseline.value() == baseline.exact(school)
     and position.entitlement.value().equals(school.exact_entitlement(@base_per_student.value()))
 }
 

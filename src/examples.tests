@@ -1,6 +1,6 @@
 // Short ways for the tests to make values.
 
-import ./formula { School }
+import ./formula { Allowance, School }
 import ./fraction { Fraction }
 import ./numerals
 import ./position { Position }
@@ -11,13 +11,18 @@ pub fn over(top: Int, bottom: Int) -> Fraction {
   Fraction.from_int(top).div(Fraction.from_int(bottom))
 }
 
-pub fn school(students: Str, last_year_grant: Str) -> School {
+pub fn small_school_allowance() -> Allowance {
+  Allowance { amount: number("150000"), full_up_to: number("15"), none_from: number("300") }
+}
+
+pub fn school(students: Str, last_year_grant: Str, last_year_students: Str? = none) -> School {
   School {
     name: "A school",
     students: number(students),
     groups: [],
     allowance: none,
     last_year_grant: number(last_year_grant),
+    last_year_students: if last_year_students is some(count) { number(count) } else { none },
   }
 }
 

@@ -84,7 +84,7 @@ pub fn of_grant(
     amount = position.capped_amount(chosen.per_student())
     rows.push([
       "Capped amount",
-      "{dollars(school.last_year_grant)} + {readable(school.students)} × {chosen} = {dollars(amount)}",
+      "{dollars(position.baseline)} + {readable(school.students)} × {chosen} = {dollars(amount)}",
     ])
   }
 
@@ -134,7 +134,7 @@ fn allowance_working(allowance: Allowance, students: Fraction) -> Text {
 
 fn floor_working(position: Position, max_loss: Fraction) -> Text {
   loss = "{readable(position.students)} × {dollars(max_loss)}"
-  working = "{dollars(position.last_year_grant)} - {loss} = {dollars(position.after_max_loss)}"
+  working = "{dollars(position.baseline)} - {loss} = {dollars(position.after_max_loss)}"
   if position.after_max_loss.equals(Fraction.of(position.floor)) { return working }
   "{working}, raised to {whole_dollars(position.floor)}"
 }

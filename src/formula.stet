@@ -9,6 +9,7 @@ pub data School {
   groups: List<Group>,
   allowance: Allowance?,
   last_year_grant: Quantity,
+  last_year_students: Positive? = none,  // The schools file needn't give these.
 }
 
 // The students who attract one weight. A student can be in several groups.
@@ -109,8 +110,16 @@ spec fn weighted_students(groups: [Group]) -> Ratio {
   weighted_students(groups[..groups.size - 1]).plus(last.weighted_students())
 }
 
-spec fn School.allowance_due(self) -> Ratio {
-  if @allowance is some(allowance) { allowance.at(@students.value()) } else { whole(0) }
+pub spec fn School.allowance_at(self, size: Ratio) -> Ratio {
+  if @allowance is some(allowance) { allowance.at(size) } else { whole(0) }
+}
+
+spec fn School.allowance_due(self) -> Ratio { @allowance_at(@students.value()) }
+
+pub fn School.allowance_for(self, students: Fraction) -> Fraction {
+  claim result.value() == @allowance_at(students.value())
+
+  @allowance?.due(students) else Fraction.from_int(0)
 }
 
 // The formula: the allowance, and the base amount for each weighted student.
@@ -131,7 +140,7 @@ pub fn School.entitlement(self, base_per_student: Fraction) -> Fraction {
   // No school is charged.
   claim if base.top >= 0 { result.value().top >= 0 }
 
-  var total = @allowance?.due(@students) else Fraction.from_int(0)
+  var total = @allowance_for(@students)
   for at, group in @groups {
     spec done = weighted_students(@groups[..at])
 
@@ -167,8 +176,14 @@ proof fn one_more_group(total: Ratio, allowance: Ratio, done: Ratio, next: Ratio
 pub spec fn School.is_like(self, other: School) -> Bool {
   @students.value().equals(other.students.value())
     and @last_year_grant.value().equals(other.last_year_grant.value())
+    and are_like_enrollments(@last_year_students, other.last_year_students)
     and are_like_groups(@groups, other.groups)
     and are_like_allowances(@allowance, other.allowance)
+}
+
+pub spec fn are_like_enrollments(first: Positive?, second: Positive?) -> Bool {
+  a = first else return second is none
+  second is some(b) and a.value().equals(b.value())
 }
 
 pub spec fn are_like_groups(first: [Group], second: [Group]) -> Bool {

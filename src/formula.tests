@@ -1,8 +1,4 @@
-import ./examples { number, over }
-
-fn small_school_allowance() -> Allowance {
-  Allowance { amount: number("150000"), full_up_to: number("15"), none_from: number("300") }
-}
+import ./examples { number, over, small_school_allowance }
 
 test "an allowance is full, then tapers, then ends" {
   allowance = small_school_allowance()

@@ -6,6 +6,7 @@ import cli
 import io
 import system
 import ./allocation
+import ./baseline
 import ./explanation
 import ./formula { School }
 import ./numerals
@@ -78,10 +79,10 @@ fn report_on(roll: [School], rules: Policy) -> Report {
       and outcome == allocated
   }
 
-  // No school loses more than the policy's maximum for each student.
+  // No school loses more than the policy's maximum for each student, from its baseline.
   claim before summary.of_allocation(outcome, _, _) {
     outcome.grants.size == roll.size and every at, school in roll {
-      school.last_year_grant.value()
+      baseline.exact(school)
         .plus(rules.max_loss_per_student.value().negated().times(school.students.value()))
         .is_at_most(whole(outcome.grants[at].value()))
     }

@@ -2,14 +2,15 @@
 // identical schools get identical grants, and why each can check its own from the published cap.
 
 import big { Integer }
+import ./baseline
 import ./formula { School }
 import ./fraction { Fraction, Positive, Quantity }
 import ./ratio { Ratio, half_below, whole }
 
-// Where a school stands between last year's grant and the new formula.
+// Where a school stands between its baseline and the new formula.
 pub type Position {
   pub readonly students: Positive,
-  pub readonly last_year_grant: Quantity,
+  pub readonly baseline: Fraction,
   pub readonly entitlement: Fraction,
   pub readonly rounded_entitlement: Integer,
   pub readonly after_max_loss: Fraction,
@@ -19,14 +20,15 @@ pub type Position {
   claim @floor.value() == max(@after_max_loss.value().ceiling(), 0)
 
 pub fn Position.new(school: School, entitlement: Fraction, max_loss: Quantity) -> Position {
-  claim result.students == school.students and result.last_year_grant == school.last_year_grant
+  claim result.students == school.students and result.baseline.value() == baseline.exact(school)
   claim result.entitlement == entitlement
   claim result.after_max_loss.value() == result.moved_by(max_loss.value().negated())
 
-  after_max_loss = school.last_year_grant.add(max_loss.neg().mul(school.students))
+  start = baseline.of(school)
+  after_max_loss = start.add(max_loss.neg().mul(school.students))
   Position {
     students: school.students,
-    last_year_grant: school.last_year_grant,
+    baseline: start,
     entitlement,
     rounded_entitlement: entitlement.nearest(),
     after_max_loss,
@@ -34,9 +36,9 @@ pub fn Position.new(school: School, entitlement: Fraction, max_loss: Quantity) -
   }
 }
 
-// Last year's grant, changed by so many dollars for each student.
+// The baseline, changed by so many dollars for each student.
 pub spec fn Position.moved_by(self, per_student: Ratio) -> Ratio {
-  @last_year_grant.value().plus(per_student.times(@students.value()))
+  @baseline.value().plus(per_student.times(@students.value()))
 }
 
 pub spec fn Position.due_under(self, cap: Ratio) -> Int {
@@ -50,14 +52,14 @@ pub spec fn Position.due_uncapped(self) -> Int {
 // Says that two schools have the same figures, however those are written.
 pub spec fn Position.is_like(self, other: Position) -> Bool {
   @students.value().equals(other.students.value())
-    and @last_year_grant.value().equals(other.last_year_grant.value())
+    and @baseline.value().equals(other.baseline.value())
     and @entitlement.value().equals(other.entitlement.value())
 }
 
 pub fn Position.capped_amount(self, cap: Fraction) -> Fraction {
   claim result.value() == @moved_by(cap.value())
 
-  @last_year_grant.add(cap.mul(@students))
+  @baseline.add(cap.mul(@students))
 }
 
 pub fn Position.grant_under(self, cap: Fraction) -> Integer {
@@ -99,7 +101,7 @@ pub fn Position.next_rise(self, cap: Fraction) -> Fraction? {
 pub fn Position.cap_for(self, amount: Fraction) -> Fraction {
   claim @moved_by(result.value()).equals(amount.value())
 
-  gain = amount.sub(@last_year_grant)
+  gain = amount.sub(@baseline)
   cap = gain.div(@students)
   cap
 }
@@ -136,7 +138,7 @@ proof fn Position.move_keeps_order(self, a: Ratio, b: Ratio) {
 
   students = @students.value()
   ratio.scaling_keeps_order(a, b, students)
-  ratio.adding_keeps_order(@last_year_grant.value(), a.times(students), b.times(students))
+  ratio.adding_keeps_order(@baseline.value(), a.times(students), b.times(students))
 }
 
 pub proof fn Position.likes_are_paid_alike(self, other: Position, worst: Ratio, cap: Ratio) {
@@ -160,11 +162,11 @@ proof fn Position.likes_move_alike(self, other: Position, per_student: Ratio) {
   require @is_like(other)
   claim @moved_by(per_student).equals(other.moved_by(per_student))
 
-  // The moves are equal, and they start from equal grants.
+  // The moves are equal, and they start from equal baselines.
   ratio.equal_products(per_student, per_student, @students.value(), other.students.value())
   ratio.equal_sums(
-    @last_year_grant.value(),
-    other.last_year_grant.value(),
+    @baseline.value(),
+    other.baseline.value(),
     per_student.times(@students.value()),
     per_student.times(other.students.value()),
   )

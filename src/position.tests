@@ -37,3 +37,11 @@ test "a grant next rises where the capped amount reaches the half dollar above i
   expect gainer.next_rise(number("-40"))?.equals(number("-9.995")) == true
   expect gainer.next_rise(number("99.995")) is none
 }
+
+test "the floor and the cap start from the baseline, and count this year's students" {
+  school = examples.school("120", "50000", last_year_students: "100")
+  grown = Position(school, entitlement: number("70000"), max_loss: number("10"))
+  expect grown.floor.to_int() == 58_800
+  expect grown.grant("0") == 60_000
+  expect grown.grant("25") == 63_000
+}
