@@ -187,6 +187,16 @@ pub spec fn Allocation.follows_its_cap(self, positions: [Position]) -> Bool {
   }
 }
 
+pub spec fn Allocation.pays_new_and_closed(self, schools: [School], base: Ratio) -> Bool {
+  @grants.size == schools.size and every at, school in schools {
+    match school.kind() {
+      :new => @grants[at].value() == school.exact_entitlement(base).nearest()
+      :closed => @grants[at].value() == 0
+      :continuing => true
+    }
+  }
+}
+
 pub spec fn Allocation.pays_likes_alike(self, positions: [Position]) -> Bool {
   @grants.size == positions.size and every a, first in positions {
     every b, second in positions {

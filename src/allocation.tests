@@ -56,6 +56,19 @@ test "a dollar that identical schools can't share goes to the reserve" {
   expect outcome([first, second], terms(220_100)) == "[1100, 1100] 100 capped"
 }
 
+test "a new school counts toward a shortfall and escapes a cut, and a closed one costs nothing" {
+  max_loss = number("10")
+  schools = two_gainers_and_a_loser() + [
+    Position(examples.school("2", "0", last_year_students: "0"), number("500.49"), max_loss),
+    Position(examples.school("0", "800", last_year_students: "4"), number("0"), max_loss),
+  ]
+
+  expect outcome(schools, terms(630_099)) == "1 cents short"
+  expect outcome(schools, terms(630_100)) == "[970, 1930, 2901, 500, 0] 0 capped"
+  expect outcome(schools, terms(800_100)) == "[1600, 3000, 2901, 500, 0] 0 uncapped"
+  expect outcome(schools[3..], terms(50_000)) == "[500, 0] 0 uncapped"
+}
+
 fn answer(sketches: [Sketch], loss_cents: Int, budget_cents: Int, set_aside_cents: Int) -> Answer {
   given = Terms {
     ..terms(budget_cents, set_aside_cents),
@@ -74,6 +87,7 @@ fn answer(sketches: [Sketch], loss_cents: Int, budget_cents: Int, set_aside_cent
     ],
     allowance: none,
     last_year_grant: over(sketch.last_year_cents, 100),
+    last_year_students: if sketch.last_year_tenths is some(n) { over(n, 10) } else { none },
   })
 
   allocation = allocate(positions_of(schools, given), given) catch shortfall {

@@ -1,11 +1,14 @@
 // A school's baseline is last year's grant, adjusted for the change in its enrollment. Its gain or
-// loss is measured from there.
+// loss is measured from there. A new or a closed school has nothing to carry over, and starts from
+// $0.
 
 import ./formula { School }
 import ./fraction { Fraction }
 import ./ratio { Ratio, whole }
 
 pub spec fn exact(school: School) -> Ratio {
+  if school.is_new() or school.is_closed() { return whole(0) }
+
   (grant, now) = (school.last_year_grant.value(), school.students.value())
   earlier = school.last_year_students else return grant
   old_allowance = school.allowance_at(earlier.value())
@@ -15,6 +18,8 @@ pub spec fn exact(school: School) -> Ratio {
 
 pub fn of(school: School) -> Fraction {
   claim result.value() == exact(school)
+
+  if school.kind() is not :continuing { return Fraction.from_int(0) }
 
   earlier = school.last_year_students else return school.last_year_grant
   (old_allowance, new_allowance) = allowances(school, earlier)

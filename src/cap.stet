@@ -95,6 +95,8 @@ fn cap_that_holds_nobody_back(positions: [Position]) -> Fraction {
       done.due_under(highest.value()) == done.due_uncapped()
     }
 
+    if position.kind is not :continuing { continue }
+
     needed = position.cap_for(position.entitlement)
     proof ratio.equals_round_alike(position.moved_by(needed.value()), position.entitlement.value())
     proof position.higher_cap_never_pays_less(needed.value(), highest.value())

@@ -1,15 +1,40 @@
 // The new formula, which says what a school is entitled to before any protection or cap.
 
-import ./fraction { Fraction, Positive, Quantity }
+import ./fraction { Fraction, Quantity }
 import ./ratio { Ratio, whole }
 
 pub data School {
   name: Text,
-  students: Positive,
+  students: Quantity,
   groups: List<Group>,
   allowance: Allowance?,
   last_year_grant: Quantity,
-  last_year_students: Positive? = none,  // The schools file needn't give these.
+  last_year_students: Quantity? = none,  // The schools file needn't give these.
+} where has_students(students, last_year_students)
+
+pub fn has_students(this_year: Quantity, last_year: Quantity?) -> Bool {
+  this_year.sign() > 0 or (last_year is some(earlier) and earlier.sign() > 0)
+}
+
+pub type Kind = continuing | new | closed
+
+pub spec fn School.is_new(self) -> Bool {
+  @last_year_students is some(earlier) and earlier.value().top == 0
+}
+
+pub spec fn School.is_closed(self) -> Bool { @students.value().top == 0 }
+
+pub fn School.kind(self) -> Kind {
+  claim (result is :new) == @is_new()
+  claim (result is :closed) == @is_closed()
+
+  if @students.sign() == 0 {
+    :closed
+  } else if @last_year_students?.sign() == 0 {
+    :new
+  } else {
+    :continuing
+  }
 }
 
 // The students who attract one weight. A student can be in several groups.
@@ -124,6 +149,7 @@ pub fn School.allowance_for(self, students: Fraction) -> Fraction {
 
 // The formula: the allowance, and the base amount for each weighted student.
 pub spec fn School.exact_entitlement(self, base: Ratio) -> Ratio {
+  if @is_closed() { return whole(0) }
   @allowance_due().plus(weighted_students(@groups).times(base))
 }
 
@@ -139,6 +165,9 @@ pub fn School.entitlement(self, base_per_student: Fraction) -> Fraction {
 
   // No school is charged.
   claim if base.top >= 0 { result.value().top >= 0 }
+
+  // Otherwise it would be small enough for its whole allowance.
+  if @kind() is :closed { return Fraction.from_int(0) }
 
   var total = @allowance_for(@students)
   for at, group in @groups {
@@ -181,7 +210,7 @@ pub spec fn School.is_like(self, other: School) -> Bool {
     and are_like_allowances(@allowance, other.allowance)
 }
 
-pub spec fn are_like_enrollments(first: Positive?, second: Positive?) -> Bool {
+pub spec fn are_like_enrollments(first: Quantity?, second: Quantity?) -> Bool {
   a = first else return second is none
   second is some(b) and a.value().equals(b.value())
 }

@@ -39,3 +39,16 @@ test "the same figures give the same entitlement, however they're written" {
 
   expect school.entitlement(number("9000")).equals(over(22_384_400, 19))
 }
+
+test "a school is new with no students last year, and closed with none this year" {
+  expect examples.school("0.1", "0").kind() == :continuing
+  expect examples.school("0.1", "0", last_year_students: "0.1").kind() == :continuing
+  expect examples.school("0.1", "0", last_year_students: "0.0").kind() == :new
+  expect examples.school("0.0", "0", last_year_students: "0.1").kind() == :closed
+}
+
+test "a closed school is entitled to nothing, even if it has an allowance" {
+  closed = examples.school("0", "205000", last_year_students: "6")
+  school = School { ..closed, allowance: small_school_allowance() }
+  expect school.entitlement(number("9000")).sign() == 0
+}

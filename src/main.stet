@@ -88,6 +88,12 @@ fn report_on(roll: [School], rules: Policy) -> Report {
     }
   }
 
+  // Whatever the cap, a new school gets its entitlement to the nearest dollar, and a closed one
+  // gets nothing.
+  claim before summary.of_allocation(outcome, _, _) {
+    outcome.pays_new_and_closed(roll, rules.base_per_student.value())
+  }
+
   // Schools with the same figures get the same grant.
   claim before summary.of_allocation(outcome, _, _) { outcome.pays_like_schools_alike(roll) }
 

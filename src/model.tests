@@ -2,11 +2,16 @@
 // a time to whichever schools need the lowest cap for it. It calls nothing of the program's.
 
 // Few values, so that ties are common.
-pub type Tenths = Int where 1 <= it <= 40
+pub type Tenths = Int where 0 <= it <= 40
 pub type Cents = Int where 0 <= it <= 3000
 pub type LossCents = Int where 0 <= it <= 500
 
-pub data Sketch { student_tenths: Tenths, last_year_cents: Cents, entitlement_cents: Cents }
+pub data Sketch {
+  student_tenths: Tenths,
+  last_year_tenths: Tenths?,
+  last_year_cents: Cents,
+  entitlement_cents: Cents,
+} where student_tenths + (last_year_tenths else 0) > 0
 
 pub data ShortCap { units: Int, places: Int }
 pub type Answer = short_by(Int) | paid(grants: List<Int>, reserve_cents: Int, cap: ShortCap?)
@@ -16,15 +21,29 @@ data Step { top: Int, bottom: Int }
 
 fn Step.is_before(self, other: Step) -> Bool { @top * other.bottom < other.top * @bottom }
 
+// Leaving out last year's students is the same as saying that they haven't changed.
+fn Sketch.earlier_tenths(self) -> Int { @last_year_tenths else @student_tenths }
+
 pub fn Sketch.floor(self, loss_cents: Int) -> Int {
-  max((@last_year_cents * 10 - loss_cents * @student_tenths).ceil_div(1000), 0)
+  earlier = @earlier_tenths()
+  if earlier == 0 { return @rounded_entitlement() }
+
+  // Each of this year's students keeps what one got last year, less the maximum loss.
+  kept = (@last_year_cents * 10 - loss_cents * earlier) * @student_tenths
+  max(kept.ceil_div(1000 * earlier), 0)
 }
 
-pub fn Sketch.rounded_entitlement(self) -> Int { (@entitlement_cents + 50) / 100 }
+pub fn Sketch.rounded_entitlement(self) -> Int {
+  if @student_tenths == 0 { 0 } else { (@entitlement_cents + 50) / 100 }
+}
 
 // The cap that takes the school to 50 cents past `grant`.
 fn Sketch.step_after(self, grant: Int) -> Step {
-  Step { top: grant * 100 + 50 - @last_year_cents, bottom: @student_tenths * 10 }
+  earlier = @earlier_tenths()
+  Step {
+    top: (grant * 100 + 50) * earlier - @last_year_cents * @student_tenths,
+    bottom: @student_tenths * earlier * 10,
+  }
 }
 
 pub fn answer(

@@ -3,36 +3,49 @@
 
 import big { Integer }
 import ./baseline
-import ./formula { School }
-import ./fraction { Fraction, Positive, Quantity }
+import ./formula { Kind, School }
+import ./fraction { Fraction, Quantity }
 import ./ratio { Ratio, half_below, whole }
 
-// Where a school stands between its baseline and the new formula.
+// Where a school stands between its baseline and the new formula. A new or a closed school has its
+// entitlement for a floor, which is why no cap touches it.
 pub type Position {
-  pub readonly students: Positive,
+  pub readonly kind: Kind,
+  pub readonly students: Quantity,
   pub readonly baseline: Fraction,
-  pub readonly entitlement: Fraction,
+  pub readonly entitlement: Quantity,
   pub readonly rounded_entitlement: Integer,
   pub readonly after_max_loss: Fraction,
   pub readonly floor: Integer,
 }
   claim @rounded_entitlement.value() == @entitlement.value().nearest()
-  claim @floor.value() == max(@after_max_loss.value().ceiling(), 0)
+  claim @floor.value() == match @kind {
+    :continuing => max(@after_max_loss.value().ceiling(), 0)
+    :new | :closed => @entitlement.value().nearest()
+  }
+  claim if @kind is :continuing { @students.value().top > 0 }
 
-pub fn Position.new(school: School, entitlement: Fraction, max_loss: Quantity) -> Position {
+pub fn Position.new(school: School, entitlement: Quantity, max_loss: Quantity) -> Position {
   claim result.students == school.students and result.baseline.value() == baseline.exact(school)
-  claim result.entitlement == entitlement
+  claim result.kind == school.kind() and result.entitlement == entitlement
   claim result.after_max_loss.value() == result.moved_by(max_loss.value().negated())
 
   start = baseline.of(school)
   after_max_loss = start.add(max_loss.neg().mul(school.students))
+  kind = school.kind()
+  floor = match kind {
+    :continuing => larger(after_max_loss.ceiling(), Integer.from_int(0))
+    :new | :closed => entitlement.nearest()
+  }
+
   Position {
+    kind,
     students: school.students,
     baseline: start,
     entitlement,
     rounded_entitlement: entitlement.nearest(),
     after_max_loss,
-    floor: larger(after_max_loss.ceiling(), Integer.from_int(0)),
+    floor,
   }
 }
 
@@ -51,7 +64,8 @@ pub spec fn Position.due_uncapped(self) -> Int {
 
 // Says that two schools have the same figures, however those are written.
 pub spec fn Position.is_like(self, other: Position) -> Bool {
-  @students.value().equals(other.students.value())
+  @kind == other.kind
+    and @students.value().equals(other.students.value())
     and @baseline.value().equals(other.baseline.value())
     and @entitlement.value().equals(other.entitlement.value())
 }
@@ -99,6 +113,7 @@ pub fn Position.next_rise(self, cap: Fraction) -> Fraction? {
 
 // Returns the cap at which the school's capped amount is `amount`.
 pub fn Position.cap_for(self, amount: Fraction) -> Fraction {
+  proved require @kind is :continuing
   claim @moved_by(result.value()).equals(amount.value())
 
   gain = amount.sub(@baseline)
@@ -117,7 +132,7 @@ fn smaller(take a: Integer, take b: Integer) -> Integer {
 pub proof fn Position.higher_cap_never_pays_less(self, low: Ratio, high: Ratio) {
   claim if low.is_at_most(high) { @due_under(low) <= @due_under(high) }
 
-  @move_keeps_order(low, high)
+  if @kind is :continuing { @move_keeps_order(low, high) }
   ratio.nearest_keeps_order(@moved_by(low), @moved_by(high))
 }
 
@@ -126,14 +141,17 @@ pub proof fn Position.holds_below_limit(self, cap: Ratio, limit: Ratio, lower: R
   claim @holds_until(cap, lower)
   claim @due_under(lower) <= @due_under(cap) + if limit.is_at_most(lower) { 1 } else { 0 }
 
-  next = @due_under(cap) + 1
-  @move_keeps_order(lower, limit)
-  @move_keeps_order(limit, lower)
-  ratio.order_is_transitive(@moved_by(limit), half_below(next), @moved_by(lower))
-  ratio.nearest_reaches(@moved_by(lower), next + 1)
+  if @kind is :continuing {
+    next = @due_under(cap) + 1
+    @move_keeps_order(lower, limit)
+    @move_keeps_order(limit, lower)
+    ratio.order_is_transitive(@moved_by(limit), half_below(next), @moved_by(lower))
+    ratio.nearest_reaches(@moved_by(lower), next + 1)
+  }
 }
 
 proof fn Position.move_keeps_order(self, a: Ratio, b: Ratio) {
+  require @kind is :continuing
   claim a.is_at_most(b) == @moved_by(a).is_at_most(@moved_by(b))
 
   students = @students.value()

@@ -45,3 +45,20 @@ test "the floor and the cap start from the baseline, and count this year's stude
   expect grown.grant("0") == 60_000
   expect grown.grant("25") == 63_000
 }
+
+test "a new school's floor and grant are its entitlement to the nearest dollar, under any cap" {
+  (entitlement, due) = each(("900.49", 900), ("900.50", 901))
+  school = examples.school("10", "0", last_year_students: "0")
+  opened = Position(school, number(entitlement), max_loss: number("10"))
+  expect opened.floor.to_int() == due
+  expect opened.grant(each("-40", "0", "500")) == due
+  expect opened.next_rise(number("-40")) is none
+}
+
+test "a closed school isn't protected" {
+  school = examples.school("0", "50000", last_year_students: "100")
+  closed = Position(school, entitlement: number("0"), max_loss: number("10"))
+  expect closed.floor.to_int() == 0
+  expect closed.grant(each("-40", "0", "500")) == 0
+  expect closed.next_rise(number("-40")) is none
+}
