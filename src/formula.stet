@@ -115,12 +115,13 @@ pub spec fn head_count(groups: [Group]) -> Ratio {
   head_count(groups[..groups.size - 1]).plus(last.students.value())
 }
 
-pub fn students_in(groups: [Group]) -> Fraction {
+pub fn students_in(groups: [Group]) -> Quantity {
   claim result.value() == head_count(groups)
 
   var total = Fraction.from_int(0)
   for at, group in groups {
     invariant total.value() == head_count(groups[..at])
+    invariant total.value().top >= 0
 
     total = total.add(group.students)
   }

@@ -164,6 +164,36 @@ test "a budget of true, or an amount in a list, is told to be a number" with sce
   })
 }
 
+const two_year_header = "school,last_year_grant,last_year_students,primary,low_ses,allowance\n"
+
+fn run_two_years(budget: Str, rows: Str, reserve: Str = "0") -> CommandResult {
+  rules = """
+    \{
+      "budget": {budget}, "reserve": {reserve},
+      "max_loss_per_student": 150, "base_per_student": 9000,
+      "enrollment_weights": \{"primary": 1}, "loading_weights": \{"low_ses": 0.3},
+      "allowances": \{"small": \{"amount": 150000, "full_up_to": 15, "none_from": 300}}
+    }
+    """
+  run_on(rules, two_year_header + rows)
+}
+
+test "a mistake in last year's students gives its line, and no report" with scenarios {
+  (row, message) = each(
+    (
+      "Acacia,50000,0,100,0,small",
+      "the school had no students last year, so its last_year_grant has to be 0",
+    ),
+    ("Ghost,0,0,0,0,", "the school has no students"),
+    ("Cedar,1700000,,210,0,", `last_year_students must be a plain number, such as 1234.5, not ""`),
+  )
+
+  with_tool(() => {
+    expect run_two_years("5000000", "Box,1700000,200,210,0,\n{row}\n")
+      == refused("schools.csv: line 3: {message}")
+  })
+}
+
 fn refused(message: Str) -> CommandResult {
   CommandResult { exit_code: 2, stderr: "school-funding: {message}\n" }
 }

@@ -28,6 +28,7 @@ pub data BadPolicy { message: Text }
 // The schools file's columns that aren't weights.
 pub const name_column = "school"
 pub const grant_column = "last_year_grant"
+pub const last_year_students_column = "last_year_students"
 pub const allowance_column = "allowance"
 
 pub fn read(text: [u8]) -> Policy {
@@ -61,7 +62,7 @@ fn Policy.fault(self) -> Text? {
     if unicode.trim(name) != name { return "the allowance \"{name}\" has a space at one end" }
   }
 
-  var taken = Set<Text>.of([name_column, grant_column, allowance_column])
+  var taken = Set<Text>.of([name_column, grant_column, last_year_students_column, allowance_column])
   for column in @weighted_columns() {
     if column.is_blank() { return "a weight needs a name" }
     if unicode.trim(column) != column { return "the weight \"{column}\" has a space at one end" }

@@ -70,6 +70,11 @@ test "a name that's misspelled, missing or ambiguous is refused" {
     == "enrollment_weights needs at least one weight"
 }
 
+test "no weight can have the name of the column for last year's students" {
+  expect refusal(each("secondary", "low_ses"), "last_year_students")
+    == `the weight "last_year_students" has the name of another column`
+}
+
 test "a name with a space at either end is refused, since no cell could match it" {
   expect refusal("small", "small ") == `the allowance "small " has a space at one end`
   expect refusal("small", " ") == "an allowance needs a name"

@@ -3,9 +3,9 @@
 import csv
 import unicode
 import ./formula { Allowance, Group, School }
-import ./fraction { Fraction, Positive, Quantity }
+import ./fraction { Fraction, Quantity }
 import ./numerals
-import ./policy { Policy, allowance_column, grant_column, name_column }
+import ./policy { Policy, allowance_column, grant_column, last_year_students_column, name_column }
 
 pub data BadSchools { line: Int, message: Text }
 
@@ -154,6 +154,7 @@ spec fn repeats_no_name(names: [Text]) -> Bool {
 spec fn is_read(column: Str, rules: Policy) -> Bool {
   column == name_column
     or column == grant_column
+    or column == last_year_students_column
     or column == allowance_column
     or rules.enrollment_weights.has(column)
     or rules.loading_weights.has(column)
@@ -175,7 +176,8 @@ fn check_header(header: Row, rules: Policy) {
   }
 
   for name in header.names {
-    if not name.is_blank() and not needed.has(name) and name != allowance_column {
+    is_optional = name == allowance_column or name == last_year_students_column
+    if not name.is_blank() and not needed.has(name) and not is_optional {
       fail refusal(header, "the policy has no weight for the column \"{name}\"")
     }
   }
@@ -220,6 +222,14 @@ fn read_school(row: Row, rules: Policy) -> School {
   }
 
   claim if succeeds {
+    if result.last_year_students is some(earlier) {
+      is_in_cell(earlier, row, last_year_students_column)
+    } else {
+      not row.names.has(last_year_students_column)
+    }
+  }
+
+  claim if succeeds {
     result.allowance
       == if row.get(allowance_column) is some(text) and not unicode.trim(text).is_empty() {
         rules.allowances.get(unicode.trim(text))
@@ -228,6 +238,9 @@ fn read_school(row: Row, rules: Policy) -> School {
       }
   }
 
+  // A mistyped count can't make a school that was funded into a new one, which has no protection.
+  claim if succeeds and result.is_new() { result.last_year_grant.value().top == 0 }
+
   name = cell(row, name_column)
   if name.is_blank() { fail refusal(row, "the school has no name") }
   if is_named_as_total(name) {
@@ -235,21 +248,31 @@ fn read_school(row: Row, rules: Policy) -> School {
   }
 
   enrolled = read_groups(row, rules.enrollment_weights)
-  students =
-    Positive.of(formula.students_in(enrolled)) else fail refusal(row, "the school has no students")
+  students = formula.students_in(enrolled)
+  last_year_students = read_last_year_students(row)
+  if not formula.has_students(students, last_year_students) {
+    fail refusal(row, "the school has no students")
+  }
 
   loaded = read_groups(row, rules.loading_weights)
   if loaded.first_where(group => students.is_below(group.students)) is some(group) {
     fail refusal(row, "{group.name} is more than the school's {students} students")
   }
 
-  School {
+  school = School {
     name,
     students,
     groups: enrolled + loaded,
     allowance: read_allowance(row, rules),
     last_year_grant: read_quantity(row, grant_column),
+    last_year_students,
   }
+
+  if school.kind() is :new and school.last_year_grant.sign() != 0 {
+    fail refusal(row, "the school had no students last year, so its {grant_column} has to be 0")
+  }
+
+  school
 }
 
 // Figures can't show what is a total, since one of two identical schools is the sum of the rest.
@@ -271,6 +294,11 @@ fn read_groups(row: Row, weights: Map<Text, Quantity>) -> List<Group> {
   }
 
   weights.map((name, weight) => Group { name, students: read_quantity(row, name), weight })
+}
+
+fn read_last_year_students(row: Row) -> Quantity? {
+  if row.get(last_year_students_column) is none { return none }
+  read_quantity(row, last_year_students_column)
 }
 
 fn read_allowance(row: Row, rules: Policy) -> Allowance? {
@@ -303,6 +331,7 @@ pub proof fn same_figures_make_like_schools(a: School, b: School, rules: Policy)
   require is_weighted_by(a, rules), is_weighted_by(b, rules)
   require formula.have_like_counts(a.groups, b.groups)
   require a.last_year_grant.value().equals(b.last_year_grant.value()), a.allowance == b.allowance
+  require formula.are_like_enrollments(a.last_year_students, b.last_year_students)
   claim a.is_like(b)
 
   enrolled = rules.enrollment_weights.size

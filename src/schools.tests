@@ -115,6 +115,38 @@ test "a row that can't be right is refused with its line" {
   expect why_refused(header + "B,1,000,1,1,1,\n").starts_with("2: ")
 }
 
+const two_year_header =
+  "school,last_year_grant,last_year_students,primary,secondary,low_ses,allowance\n"
+
+test "last year's students are read if they're given, and aren't among this year's" {
+  schools =
+    read_example(two_year_header + "A,9, 2.50 ,1,2,3,\nB,0.00,0.0,1,0,0,\nC,9,6,0,0,0,small")
+  expect schools.map(school => "{school.kind()} {school.students}")
+    == ["continuing 3", "new 1", "closed 0"]
+  expect schools.map(school => school.last_year_students.map(count => "{count}") else "")
+    == ["2.5", "0", "6"]
+  expect read_example(header + "A,0,1,2,3,")[0].last_year_students is none
+}
+
+test "a row that can't be right for the two years is refused with its line" {
+  not_plain = "last_year_students must be a plain number, such as 1234.5, not"
+  for (row, expected) in [
+    ("B,0.01,0,1,0,0,", "the school had no students last year, so its last_year_grant has to be 0"),
+    ("B,0,0,0,0,0,", "the school has no students"),
+    ("B,5,0.0,0,0,0,small", "the school has no students"),
+    ("B,1,9,1,1,3,", "low_ses is more than the school's 2 students"),
+    ("B,1,9,0,0,1,", "low_ses is more than the school's 0 students"),
+    ("B,1,9,0,0,0,tiny", `the policy has no allowance "tiny"`),
+    ("B,1,-1,1,1,1,", "last_year_students can't be negative"),
+    ("B,1,,1,1,1,", "{not_plain} \"\""),
+    ("B,1,1e2,0,0,0,", "{not_plain} \"1e2\""),
+  ] {
+    expect why_refused("{two_year_header}Wattle,1,1,1,1,1,\n{row}\n") == "3: {expected}"
+  }
+
+  expect why_refused("last_year_students," + two_year_header) == "1: two columns have the same name"
+}
+
 test "stray quotes can't join several schools into one" {
   rows = "\"Acacia,1000,3,0,0,\nBoronia,2000,7,0,0,\nCorrea\",3000,10,0,0,\n"
   expect why_refused(header + rows)
@@ -292,4 +324,7 @@ test "a comma in quotes is something, so its row isn't blank" {
     == "2: a row has a different number of cells than the header"
 }
 
-test "no text makes the reader panic" (rows: Text) { _ = why_refused(header + rows) }
+test "no text makes the reader panic" (rows: Text) {
+  _ = why_refused(header + rows)
+  _ = why_refused(two_year_header + rows)
+}
