@@ -4,6 +4,7 @@ import big { Integer }
 import printf
 import unicode
 import ./allocation { Terms }
+import ./baseline
 import ./formula { Allowance, School }
 import ./fraction { Fraction }
 import ./numerals { dollars, exact_dollars, readable, whole_dollars }
@@ -88,9 +89,8 @@ pub fn of_grant(
     ])
   }
 
-  change = Fraction.of(grant).sub(school.last_year_grant)
   rows.push(["Grant", "{whole_dollars(grant)}, {reason.words}"])
-  rows.push(["Change", "{if change.sign() > 0 { "+" } else { "" }}{dollars(change)}"])
+  rows.push(["Change", describe_change(school, position, Fraction.of(grant))])
   section("{school.name}: {whole_dollars(grant)}, {reason.label}", rows)
 }
 
@@ -116,7 +116,14 @@ fn rows_up_to_floor(school: School, position: Position, terms: Terms) -> List<Li
     rows.push(["  allowance", allowance_working(allowance, school.students)])
   }
 
-  rows.push(["Last year", dollars(school.last_year_grant)])
+  rows.push(["Last year", describe_last_year(school)])
+  if school.last_year_students is some(earlier) {
+    rows.push([
+      "Baseline",
+      "{baseline_working(school, earlier)} = {exact_dollars(position.baseline)}",
+    ])
+  }
+
   rows.push(["Floor", floor_working(position, terms.max_loss_per_student)])
   rows
 }
@@ -132,11 +139,38 @@ fn allowance_working(allowance: Allowance, students: Fraction) -> Text {
   }
 }
 
+fn describe_last_year(school: School) -> Text {
+  grant = dollars(school.last_year_grant)
+  earlier = school.last_year_students else return grant
+  "{grant}, for an enrollment of {readable(earlier)}"
+}
+
+fn baseline_working(school: School, last_year_students: Fraction) -> Text {
+  grant = dollars(school.last_year_grant)
+  growth = "{readable(school.students)} / {readable(last_year_students)}"
+  (old_allowance, new_allowance) = baseline.allowances(school, last_year_students)
+  if old_allowance.sign() == 0 and new_allowance.sign() == 0 { return "{grant} × {growth}" }
+  "({grant} - {dollars(old_allowance)}) × {growth} + {dollars(new_allowance)}"
+}
+
 fn floor_working(position: Position, max_loss: Fraction) -> Text {
   loss = "{readable(position.students)} × {dollars(max_loss)}"
   working = "{dollars(position.baseline)} - {loss} = {dollars(position.after_max_loss)}"
   if position.after_max_loss.equals(Fraction.of(position.floor)) { return working }
   "{working}, raised to {whole_dollars(position.floor)}"
+}
+
+fn describe_change(school: School, position: Position, grant: Fraction) -> Text {
+  change = signed_dollars(grant.sub(school.last_year_grant))
+  if position.baseline.equals(school.last_year_grant) { return change }
+
+  enrollment = signed_dollars(position.baseline.sub(school.last_year_grant))
+  transition = signed_dollars(grant.sub(position.baseline))
+  "{change}: {enrollment} for enrollment, {transition} for the transition"
+}
+
+fn signed_dollars(change: Fraction) -> Text {
+  "{if change.sign() > 0 { "+" } else { "" }}{dollars(change)}"
 }
 
 fn section(heading: Str, rows: [List<Text>]) -> Text {

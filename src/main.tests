@@ -194,6 +194,143 @@ test "a mistake in last year's students gives its line, and no report" with scen
   })
 }
 
+test "growth isn't capped, and students who have left aren't protected" with scenarios {
+  rows = """
+    Ash,2600000,300,333,0,
+    Beech,2600000,300.0,333,0,
+    Cedar,2700000,280,220,0,
+    """
+  with_tool(() => {
+    ran = run_two_years("8050000", rows)
+    expect ran.exit_code == 0 and ran.stderr == ""
+    expect ran.stdout == """
+      Budget               $8,050,000
+      Grants to 3 schools  $8,049,999
+      Reserve                      $1
+        set aside                  $0
+        unspent                    $1
+
+      Cap on gains: $284.64 per student
+      Decimals needed to publish it: 2
+      The grants would overspend from a cap of $284.64114… (exactly 189571/666).
+
+      Protected       1  $108,429 above entitlement
+      Capped          2   $32,430 below entitlement
+      At entitlement  0
+
+      A school gets its entitlement, or its capped amount if that is less, to the
+      nearest dollar (a half goes up). It gets its floor if that is more.
+
+      Ash: $2,980,785, capped
+        Students       333
+        Entitlement    $2,997,000
+          primary      333 × 1 × $9,000 = $2,997,000
+        Last year      $2,600,000, for an enrollment of 300
+        Baseline       $2,600,000 × 333 / 300 = $2,886,000
+        Floor          $2,886,000 - 333 × $150 = $2,836,050
+        Capped amount  $2,886,000 + 333 × $284.64 = $2,980,785.12
+        Grant          $2,980,785, the capped amount, to the nearest dollar
+        Change         +$380,785: +$286,000 for enrollment, +$94,785 for the transition
+
+      Beech: $2,980,785, capped
+        Students       333
+        Entitlement    $2,997,000
+          primary      333 × 1 × $9,000 = $2,997,000
+        Last year      $2,600,000, for an enrollment of 300
+        Baseline       $2,600,000 × 333 / 300 = $2,886,000
+        Floor          $2,886,000 - 333 × $150 = $2,836,050
+        Capped amount  $2,886,000 + 333 × $284.64 = $2,980,785.12
+        Grant          $2,980,785, the capped amount, to the nearest dollar
+        Change         +$380,785: +$286,000 for enrollment, +$94,785 for the transition
+
+      Cedar: $2,088,429, protected
+        Students       220
+        Entitlement    $1,980,000
+          primary      220 × 1 × $9,000 = $1,980,000
+        Last year      $2,700,000, for an enrollment of 280
+        Baseline       $2,700,000 × 220 / 280 = $2,121,428.57… (exactly 14850000/7)
+        Floor          $2,121,428.57… - 220 × $150 = $2,088,428.57…, raised to $2,088,429
+        Capped amount  $2,121,428.57… + 220 × $284.64 = $2,184,049.37…
+        Grant          $2,088,429, the floor, which is above the entitlement
+        Change         -$611,571: -$578,571.42… for enrollment, -$32,999.57… for the transition
+
+      """
+  })
+}
+
+test "a baseline's working has the allowances unless both are $0" with scenarios {
+  rows = """
+    Dune,100000,10,12,0,small
+    Elm,150000,10,12,0,small
+    Fig,0,20,25,0,
+    Gum,2790000,310,281,0,small
+    """
+  with_tool(() => {
+    ran = run_two_years("5000000", rows)
+    expect ran.exit_code == 0 and ran.stderr == ""
+    expect ran.stdout == """
+      Budget               $5,000,000
+      Grants to 4 schools  $3,280,000
+      Reserve              $1,720,000
+        set aside                  $0
+        unspent            $1,720,000
+
+      Cap on gains: none, as the budget pays for every entitlement and floor
+
+      Protected       0  $0 above entitlement
+      Capped          0  $0 below entitlement
+      At entitlement  4
+
+      A school gets its entitlement, or its capped amount if that is less, to the
+      nearest dollar (a half goes up). It gets its floor if that is more.
+
+      Dune: $258,000, at entitlement
+        Students     12
+        Entitlement  $258,000
+          primary    12 × 1 × $9,000 = $108,000
+          allowance  $150,000, in full up to 15 students
+        Last year    $100,000, for an enrollment of 10
+        Baseline     $100,000 × 12 / 10 = $120,000
+        Floor        $120,000 - 12 × $150 = $118,200
+        Grant        $258,000, the entitlement, to the nearest dollar
+        Change       +$158,000: +$20,000 for enrollment, +$138,000 for the transition
+
+      Elm: $258,000, at entitlement
+        Students     12
+        Entitlement  $258,000
+          primary    12 × 1 × $9,000 = $108,000
+          allowance  $150,000, in full up to 15 students
+        Last year    $150,000, for an enrollment of 10
+        Baseline     ($150,000 - $150,000) × 12 / 10 + $150,000 = $150,000
+        Floor        $150,000 - 12 × $150 = $148,200
+        Grant        $258,000, the entitlement, to the nearest dollar
+        Change       +$108,000
+
+      Fig: $225,000, at entitlement
+        Students     25
+        Entitlement  $225,000
+          primary    25 × 1 × $9,000 = $225,000
+        Last year    $0, for an enrollment of 20
+        Baseline     $0 × 25 / 20 = $0
+        Floor        $0 - 25 × $150 = -$3,750, raised to $0
+        Grant        $225,000, the entitlement, to the nearest dollar
+        Change       +$225,000
+
+      Gum: $2,539,000, at entitlement
+        Students     281
+        Entitlement  $2,539,000
+          primary    281 × 1 × $9,000 = $2,529,000
+          allowance  $150,000 × (300 - 281) / (300 - 15) = $10,000
+        Last year    $2,790,000, for an enrollment of 310
+        Baseline     ($2,790,000 - $0) × 281 / 310 + $10,000 = $2,539,000
+        Floor        $2,539,000 - 281 × $150 = $2,496,850
+        Grant        $2,539,000, the entitlement, to the nearest dollar
+        Change       -$251,000: -$251,000 for enrollment, $0 for the transition
+
+      """
+  })
+}
+
 fn refused(message: Str) -> CommandResult {
   CommandResult { exit_code: 2, stderr: "school-funding: {message}\n" }
 }
