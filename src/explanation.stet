@@ -17,6 +17,8 @@ table Reason   | label: Str       | words: Str {
   entitled     | "at entitlement" | "the entitlement, to the nearest dollar"
   capped       | "capped"         | "the capped amount, to the nearest dollar"
   cut_to_floor | "capped"         | "the floor, which is above the capped amount"
+  new          | "new"            | "the entitlement, to the nearest dollar"
+  closed       | "closed"         | "as the school has closed"
 }
 
 // Says that the grant is what the school is due, under the cap if there is one.
@@ -37,7 +39,8 @@ fn reason_for(grant: Integer, position: Position, cap: PublishedCap?) -> Reason 
   // The reason's words are true of the grant.
   claim match result {
     :protected => paid == position.floor.value() and not whole(paid).is_at_most(entitlement)
-    :entitled => paid == entitlement.nearest()
+    :entitled | :new => paid == entitlement.nearest()
+    :closed => position.kind is :closed
     :capped => cap is some(chosen) and paid == position.moved_by(chosen.value()).nearest()
     :cut_to_floor => cap is some(chosen)
       and paid == position.floor.value()
@@ -47,12 +50,23 @@ fn reason_for(grant: Integer, position: Position, cap: PublishedCap?) -> Reason 
   // A school is told that it's protected just if it gets more than the formula gives, and that it's
   // capped just if it gets less.
   claim (result.label == "protected") == (paid > entitlement.nearest())
-  claim (result.label == "at entitlement") == (paid == entitlement.nearest())
   claim (result.label == "capped") == (paid < entitlement.nearest())
+
+  // The others get just what the formula gives, and are told apart by their kind.
+  claim (result.label == "new") == (position.kind is :new)
+  claim (result.label == "closed") == (position.kind is :closed)
+  claim (result.label == "at entitlement")
+    == (position.kind is :continuing and paid == entitlement.nearest())
 
   versus_entitlement = grant.compare(position.rounded_entitlement)
   if versus_entitlement > 0 { return :protected }
-  if versus_entitlement == 0 { return :entitled }
+  if versus_entitlement == 0 {
+    return match position.kind {
+      :continuing => :entitled
+      :new => :new
+      :closed => :closed
+    }
+  }
 
   chosen = cap else panic("only a cap keeps a grant below its entitlement")
   capped_amount = position.capped_amount(chosen.per_student()).nearest()
@@ -81,7 +95,7 @@ pub fn of_grant(
 
   reason = reason_for(grant, position, cap)
   var rows = rows_up_to_floor(school, position, terms)
-  if cap is some(chosen) {
+  if position.kind is :continuing and cap is some(chosen) {
     amount = position.capped_amount(chosen.per_student())
     rows.push([
       "Capped amount",
@@ -104,8 +118,31 @@ pub fn of_floor(school: School, position: Position, terms: Terms) -> Text {
 
 fn rows_up_to_floor(school: School, position: Position, terms: Terms) -> List<List<Text>> {
   var rows: List<List<Text>> = [["Students", readable(school.students)]]
-  rows.push(["Entitlement", exact_dollars(position.entitlement)])
-  base = terms.base_per_student
+  if position.kind is not :closed {
+    rows.push(["Entitlement", exact_dollars(position.entitlement)])
+    rows.append(entitlement_working(school, terms.base_per_student))
+  }
+
+  if position.kind is not :new { rows.push(["Last year", describe_last_year(school)]) }
+  if position.kind is :continuing and school.last_year_students is some(earlier) {
+    rows.push([
+      "Baseline",
+      "{baseline_working(school, earlier)} = {exact_dollars(position.baseline)}",
+    ])
+  }
+
+  floor = match position.kind {
+    :continuing => floor_working(position, terms.max_loss_per_student)
+    :new => "{whole_dollars(position.floor)}, as a new school gets its entitlement"
+    :closed => "{whole_dollars(position.floor)}, as the school has closed"
+  }
+
+  rows.push(["Floor", floor])
+  rows
+}
+
+fn entitlement_working(school: School, base: Fraction) -> List<List<Text>> {
+  var rows = List<List<Text>>()
   for group in school.groups {
     if group.students.sign() == 0 { continue }
     product = "{readable(group.students)} × {readable(group.weight)} × {dollars(base)}"
@@ -116,15 +153,6 @@ fn rows_up_to_floor(school: School, position: Position, terms: Terms) -> List<Li
     rows.push(["  allowance", allowance_working(allowance, school.students)])
   }
 
-  rows.push(["Last year", describe_last_year(school)])
-  if school.last_year_students is some(earlier) {
-    rows.push([
-      "Baseline",
-      "{baseline_working(school, earlier)} = {exact_dollars(position.baseline)}",
-    ])
-  }
-
-  rows.push(["Floor", floor_working(position, terms.max_loss_per_student)])
   rows
 }
 
@@ -162,7 +190,9 @@ fn floor_working(position: Position, max_loss: Fraction) -> Text {
 
 fn describe_change(school: School, position: Position, grant: Fraction) -> Text {
   change = signed_dollars(grant.sub(school.last_year_grant))
-  if position.baseline.equals(school.last_year_grant) { return change }
+  if position.kind is not :continuing or position.baseline.equals(school.last_year_grant) {
+    return change
+  }
 
   enrollment = signed_dollars(position.baseline.sub(school.last_year_grant))
   transition = signed_dollars(grant.sub(position.baseline))

@@ -11,6 +11,9 @@ const three_schools = """
 
 const example_policy: Str = embed "../examples/policy.json"
 const example_schools: Str = embed "../examples/schools.csv"
+const two_year_policy: Str = embed "../examples/two-years/policy.json"
+const two_year_schools: Str = embed "../examples/two-years/schools.csv"
+const two_year_report: Str = embed "../examples/two-years/report.txt"
 
 fn policy_with(budget: Str) -> Text {
   `{"budget": BUDGET, "reserve": 100, "max_loss_per_student": 10, "base_per_student": 200, `.replace(
@@ -328,6 +331,117 @@ test "a baseline's working has the allowances unless both are $0" with scenarios
         Change       -$251,000: -$251,000 for enrollment, $0 for the transition
 
       """
+  })
+}
+
+test "a cap below zero doesn't touch a new school" with scenarios {
+  rows = """
+    Acacia,0,0,100,0,small
+    Box,1700000,200,210,0,
+    Cedar,2900000,300,280,0,
+    """
+  with_tool(() => {
+    ran = run_two_years("5440000", rows)
+    expect ran.exit_code == 0 and ran.stderr == ""
+    expect ran.stdout == """
+      Budget               $5,440,000
+      Grants to 3 schools  $5,440,000
+      Reserve                      $0
+        set aside                  $0
+        unspent                    $0
+
+      Cap on gains: -$71.093 per student
+      Decimals needed to publish it: 3
+      The grants would overspend from a cap of -$71.092857… (exactly -9953/140).
+      The cap is below zero, so it is a common cut that stops at each floor.
+
+      Protected       1  $144,667 above entitlement
+      Capped          1  $119,930 below entitlement
+      At entitlement  0
+      New             1
+
+      A school gets its entitlement, or its capped amount if that is less, to the
+      nearest dollar (a half goes up). It gets its floor if that is more.
+
+      Acacia: $1,005,263, new
+        Students     100
+        Entitlement  $1,005,263.15… (exactly 19100000/19)
+          primary    100 × 1 × $9,000 = $900,000
+          allowance  $150,000 × (300 - 100) / (300 - 15) = $105,263.15…
+        Floor        $1,005,263, as a new school gets its entitlement
+        Grant        $1,005,263, the entitlement, to the nearest dollar
+        Change       +$1,005,263
+
+      Box: $1,770,070, capped
+        Students       210
+        Entitlement    $1,890,000
+          primary      210 × 1 × $9,000 = $1,890,000
+        Last year      $1,700,000, for an enrollment of 200
+        Baseline       $1,700,000 × 210 / 200 = $1,785,000
+        Floor          $1,785,000 - 210 × $150 = $1,753,500
+        Capped amount  $1,785,000 + 210 × -$71.093 = $1,770,070.47
+        Grant          $1,770,070, the capped amount, to the nearest dollar
+        Change         +$70,070: +$85,000 for enrollment, -$14,930 for the transition
+
+      Cedar: $2,664,667, protected
+        Students       280
+        Entitlement    $2,520,000
+          primary      280 × 1 × $9,000 = $2,520,000
+        Last year      $2,900,000, for an enrollment of 300
+        Baseline       $2,900,000 × 280 / 300 = $2,706,666.66… (exactly 8120000/3)
+        Floor          $2,706,666.66… - 280 × $150 = $2,664,666.66…, raised to $2,664,667
+        Capped amount  $2,706,666.66… + 280 × -$71.093 = $2,686,760.62…
+        Grant          $2,664,667, the floor, which is above the entitlement
+        Change         -$235,333: -$193,333.33… for enrollment, -$41,999.66… for the transition
+
+      """
+  })
+}
+
+test "with a shortfall, each kind of school is explained as far as its floor" with scenarios {
+  rows = """
+    Acacia,0,0,100,0,small
+    Cedar,2900000,300,280,0,
+    Quandong,205000,6,0,0,small
+    """
+  with_tool(() => {
+    ran = run_two_years("3650000.25", rows, reserve: "10000")
+    expect ran.exit_code == 1 and ran.stderr == ""
+    expect ran.stdout == """
+      The protected floors are unaffordable, so no grants are made.
+
+      Floors of 3 schools     $3,669,930
+      Reserve set aside          $10,000
+      Budget               $3,650,000.25
+      Shortfall               $29,929.75
+
+      Acacia: a floor of $1,005,263
+        Students     100
+        Entitlement  $1,005,263.15… (exactly 19100000/19)
+          primary    100 × 1 × $9,000 = $900,000
+          allowance  $150,000 × (300 - 100) / (300 - 15) = $105,263.15…
+        Floor        $1,005,263, as a new school gets its entitlement
+
+      Cedar: a floor of $2,664,667
+        Students     280
+        Entitlement  $2,520,000
+          primary    280 × 1 × $9,000 = $2,520,000
+        Last year    $2,900,000, for an enrollment of 300
+        Baseline     $2,900,000 × 280 / 300 = $2,706,666.66… (exactly 8120000/3)
+        Floor        $2,706,666.66… - 280 × $150 = $2,664,666.66…, raised to $2,664,667
+
+      Quandong: a floor of $0
+        Students   0
+        Last year  $205,000, for an enrollment of 6
+        Floor      $0, as the school has closed
+
+      """
+  })
+}
+
+test "the example with all three kinds of school gets the report that's beside it" with scenarios {
+  with_tool(() => {
+    expect run_on(two_year_policy, two_year_schools) == CommandResult { stdout: two_year_report }
   })
 }
 

@@ -64,13 +64,15 @@ fn describe_cap(cap: Cap?) -> Text {
 }
 
 fn describe_transfers(moved: Transfers) -> Text {
-  Transfers { protected, above, capped, below, at_entitlement } = moved
-  rows: List<List<Text>> = [
+  Transfers { protected, above, capped, below, at_entitlement, new, closed } = moved
+  var rows: List<List<Text>> = [
     ["Protected", protected.with_commas(), "{whole_dollars(above)} above entitlement"],
     ["Capped", capped.with_commas(), "{whole_dollars(below)} below entitlement"],
     ["At entitlement", at_entitlement.with_commas()],
   ]
 
+  if new > 0 { rows.push(["New", new.with_commas()]) }
+  if closed > 0 { rows.push(["Closed", closed.with_commas()]) }
   unicode.format_table(rows, [:left, :right, :right])
 }
 

@@ -4,13 +4,15 @@ import big { Integer }
 import ./position { Position }
 
 // How many schools get more than their entitlement, less, or just that, and the dollars above and
-// below. Each entitlement is taken to the nearest dollar.
+// below. Each entitlement is taken to the nearest dollar. New and closed schools are counted apart.
 pub data Transfers {
   protected: Size,
   above: Integer,
   capped: Size,
   below: Integer,
   at_entitlement: Size,
+  new: Size,
+  closed: Size,
 }
 
 // How far each grant is above its entitlement.
@@ -23,29 +25,47 @@ spec fn excesses(grants: [Integer], positions: [Position]) -> [Int] {
 
 pub fn between(grants: [Integer], positions: [Position]) -> Transfers {
   proved require grants.size == positions.size
+  proved require every at, position in positions {
+    position.kind is :continuing or grants[at].value() == position.entitlement.value().nearest()
+  }
+
   spec all = excesses(grants, positions)
   claim result.protected == all.count(excess => excess > 0)
   claim result.capped == all.count(excess => excess < 0)
-  claim result.at_entitlement == all.count(excess => excess == 0)
+  claim result.new == positions.count(position => position.kind is :new)
+  claim result.closed == positions.count(position => position.kind is :closed)
+  claim result.at_entitlement + result.new + result.closed == all.count(excess => excess == 0)
   claim result.above.value() == all.sum(excess => max(excess, 0))
   claim result.below.value() == all.sum(excess => max(-excess, 0))
 
   // A reader can reconcile them: each school is counted once, and the dollars above and below are
   // all that separates the grants from the entitlements.
-  claim result.protected + result.capped + result.at_entitlement == positions.size
+  claim result.protected + result.capped + result.at_entitlement + result.new + result.closed
+    == positions.size
   claim grants.sum(grant => grant.value())
     == positions.sum(position => position.entitlement.value().nearest())
       + result.above.value()
       - result.below.value()
 
   zero = Integer.from_int(0)
-  var moved = Transfers { protected: 0, above: zero, capped: 0, below: zero, at_entitlement: 0 }
+  var moved = Transfers {
+    protected: 0,
+    above: zero,
+    capped: 0,
+    below: zero,
+    at_entitlement: 0,
+    new: 0,
+    closed: 0,
+  }
+
   for at, grant in grants {
     spec done = all[..at]
 
     invariant moved.protected == done.count(excess => excess > 0)
     invariant moved.capped == done.count(excess => excess < 0)
-    invariant moved.at_entitlement == done.count(excess => excess == 0)
+    invariant moved.new == positions[..at].count(position => position.kind is :new)
+    invariant moved.closed == positions[..at].count(position => position.kind is :closed)
+    invariant moved.at_entitlement + moved.new + moved.closed == done.count(excess => excess == 0)
     invariant moved.above.value() == done.sum(excess => max(excess, 0))
     invariant moved.below.value() == done.sum(excess => max(-excess, 0))
 
@@ -58,7 +78,11 @@ pub fn between(grants: [Integer], positions: [Position]) -> Transfers {
       moved.capped += 1
       moved.below = moved.below.sub(difference)
     } else {
-      moved.at_entitlement += 1
+      match positions[at].kind {
+        :continuing => moved.at_entitlement += 1
+        :new => moved.new += 1
+        :closed => moved.closed += 1
+      }
     }
   }
 
