@@ -1,8 +1,8 @@
 #!/usr/bin/env python3
 """Audits the built program's printed report, as a reader with only the inputs would.
 
-Every figure that's printed, and every reason, is worked out again here. The largest run
-has 10,000 schools, which is more than there are in Australia.
+Every figure that's printed, and every reason, is worked out again here. The largest runs
+have 10,000 schools, which is more than there are in Australia.
 """
 import copy
 import math
@@ -35,6 +35,8 @@ REASONS = {
     "entitled": ("at entitlement", "the entitlement, to the nearest dollar"),
     "capped": ("capped", "the capped amount, to the nearest dollar"),
     "cut to floor": ("capped", "the floor, which is above the capped amount"),
+    "new": ("new", "the entitlement, to the nearest dollar"),
+    "closed": ("closed", "as the school has closed"),
 }
 reasons_seen = set()
 
@@ -47,10 +49,32 @@ def written(number):
     return format(Decimal(number.numerator) / number.denominator, "f")
 
 
+def exactly(words, *values):
+    """A line whose last number is given again as a fraction, if its decimals never end."""
+    if (values[-1] * 10**40).denominator == 1:
+        return words, *values
+    return f"{words} (exactly #)", *values, values[-1]
+
+
+def signed(change):
+    return "+#" if change > 0 else "#"
+
+
 class School:
-    def __init__(self, rng):
+    def __init__(self, rng, has_two_years):
+        self.kind = "continuing"
+        if has_two_years:
+            [self.kind] = rng.choices(["continuing", "new", "closed"], [8, 1, 1])
+
         primary = Fraction(rng.randint(1, rng.choice([300, 9000])), 10)
         secondary = Fraction(rng.choice([0, rng.randint(1, 200_000)]), 100)
+        self.earlier_students = None
+        if has_two_years:
+            percent = rng.choice([100, rng.randint(90, 110), rng.randint(1, 300)])
+            self.earlier_students = (primary + secondary) * percent / 100
+        if self.kind == "closed":
+            primary = secondary = Fraction(0)
+
         self.students = primary + secondary
         low_ses = rng.randint(0, math.floor(self.students))
         allowance = rng.choice(["", *ALLOWANCES])
@@ -60,17 +84,44 @@ class School:
             ("secondary", secondary, Fraction("1.2567")),
             ("low_ses", low_ses, Fraction("0.375")),
         ]
-        self.entitlement = BASE * sum(count * weight for _, count, weight in self.groups)
         self.allowance = ALLOWANCES.get(allowance)
-        if allowance:
-            amount, start, end = self.allowance
-            self.entitlement += amount * min(1, max(0, (end - self.students) / (end - start)))
+        weighted = BASE * sum(count * weight for _, count, weight in self.groups)
+        self.entitlement = weighted + self.allowance_at(self.students)
 
-        self.last_year = Fraction(round(self.entitlement * rng.randint(88, 106)), 100)
-        self.floor = max(0, math.ceil(self.last_year - MAX_LOSS * self.students))
-        figures = (self.last_year, primary, secondary, Fraction(low_ses))
+        # Last year's grant is near what the formula would have given then.
+        usual = self.entitlement
+        if self.kind == "new":
+            usual = self.earlier_students = Fraction(0)
+        elif self.kind == "closed":
+            usual, self.entitlement = BASE * self.earlier_students, 0
+        elif has_two_years:
+            usual = weighted * percent / 100 + self.allowance_at(self.earlier_students)
+        self.last_year = Fraction(round(usual * rng.randint(88, 106)), 100)
+
+        self.find_floor()
+        figures = (self.last_year, self.earlier_students, primary, secondary, Fraction(low_ses))
         self.figures = (*figures, allowance)
-        self.row = ",".join(map(written, figures)) + "," + allowance
+        self.row = ",".join(written(n) for n in figures if n is not None) + "," + allowance
+
+    def allowance_at(self, students):
+        if not self.allowance:
+            return 0
+        amount, start, end = self.allowance
+        return amount * min(1, max(0, (end - students) / (end - start)))
+
+    def find_floor(self):
+        if self.kind != "continuing":
+            self.floor = nearest(self.entitlement)
+            return
+
+        self.baseline = self.last_year
+        if self.earlier_students:
+            old, new = self.allowance_at(self.earlier_students), self.allowance_at(self.students)
+            if self.last_year < old:
+                old = new = 0
+            self.unscaled = old, new
+            self.baseline = (self.last_year - old) * self.students / self.earlier_students + new
+        self.floor = max(0, math.ceil(self.baseline - MAX_LOSS * self.students))
 
     def twin(self):
         """Returns an identical school, whose figures are written with more zeros."""
@@ -82,24 +133,41 @@ class School:
 
     def grant(self, cap):
         amount = self.entitlement
-        if cap is not None:
-            amount = min(amount, self.last_year + cap * self.students)
+        if cap is not None and self.kind == "continuing":
+            amount = min(amount, self.baseline + cap * self.students)
         return max(self.floor, nearest(amount))
 
     def reason(self, cap):
+        if self.kind != "continuing":
+            return self.kind
         grant, entitlement = self.grant(cap), nearest(self.entitlement)
         if grant >= entitlement:
             return "protected" if grant > entitlement else "entitled"
-        is_capped_amount = grant == nearest(self.last_year + cap * self.students)
+        is_capped_amount = grant == nearest(self.baseline + cap * self.students)
         return "capped" if is_capped_amount else "cut to floor"
 
     def lines_up_to_floor(self):
         yield "Students #", self.students
-        if (self.entitlement * 10**40).denominator == 1:
-            yield "Entitlement #", self.entitlement
-        else:
-            yield "Entitlement # (exactly #)", self.entitlement, self.entitlement
+        if self.kind == "closed":
+            yield "Last year #, for an enrollment of #", self.last_year, self.earlier_students
+            yield "Floor #, as the school has closed", 0
+            return
 
+        yield from self.lines_of_entitlement()
+        if self.kind == "new":
+            yield "Floor #, as a new school gets its entitlement", self.floor
+            return
+
+        yield from self.lines_of_baseline()
+        least = self.baseline - MAX_LOSS * self.students
+        working = (self.baseline, self.students, MAX_LOSS, least)
+        if least == self.floor:
+            yield "Floor # - # × # = #", *working
+        else:
+            yield "Floor # - # × # = #, raised to #", *working, self.floor
+
+    def lines_of_entitlement(self):
+        yield exactly("Entitlement #", self.entitlement)
         for name, count, weight in self.groups:
             if count:
                 yield f"{name} # × # × # = #", count, weight, BASE, count * weight * BASE
@@ -115,13 +183,19 @@ class School:
                 working = (amount, end, self.students, end, start, due)
                 yield "allowance # × (# - #) / (# - #) = #", *working
 
-        yield "Last year #", self.last_year
-        least = self.last_year - MAX_LOSS * self.students
-        working = (self.last_year, self.students, MAX_LOSS, least)
-        if least == self.floor:
-            yield "Floor # - # × # = #", *working
+    def lines_of_baseline(self):
+        if self.earlier_students is None:
+            yield "Last year #", self.last_year
+            return
+
+        yield "Last year #, for an enrollment of #", self.last_year, self.earlier_students
+        old, new = self.unscaled
+        growth = (self.students, self.earlier_students)
+        if old == new == 0:
+            yield exactly("Baseline # × # / # = #", self.last_year, *growth, self.baseline)
         else:
-            yield "Floor # - # × # = #, raised to #", *working, self.floor
+            working = (self.last_year, old, *growth, new, self.baseline)
+            yield exactly("Baseline (# - #) × # / # + # = #", *working)
 
     def lines_of_floor(self, at):
         yield "School #: a floor of #", at, self.floor
@@ -133,11 +207,18 @@ class School:
         label, words = REASONS[reason]
         yield f"School #: #, {label}", at, grant
         yield from self.lines_up_to_floor()
-        if cap is not None:
-            amount = self.last_year + self.students * cap
-            yield "Capped amount # + # × # = #", self.last_year, self.students, cap, amount
+        if cap is not None and self.kind == "continuing":
+            amount = self.baseline + self.students * cap
+            yield "Capped amount # + # × # = #", self.baseline, self.students, cap, amount
         yield f"Grant #, {words}", grant
-        yield "Change +#" if grant > self.last_year else "Change #", grant - self.last_year
+
+        change = grant - self.last_year
+        if self.kind != "continuing" or self.baseline == self.last_year:
+            yield f"Change {signed(change)}", change
+        else:
+            enrollment, rest = self.baseline - self.last_year, grant - self.baseline
+            parts = f"{signed(enrollment)} for enrollment, {signed(rest)} for the transition"
+            yield f"Change {signed(change)}: {parts}", change, enrollment, rest
 
 
 def number(text):
@@ -166,7 +247,8 @@ def run(schools, budget):
     with open("policy.json", "w") as file:
         file.write(POLICY % written(budget))
     with open("schools.csv", "w") as file:
-        file.write("school,last_year_grant,primary,secondary,low_ses,allowance\n")
+        optional = "" if schools[0].earlier_students is None else "last_year_students,"
+        file.write(f"school,last_year_grant,{optional}primary,secondary,low_ses,allowance\n")
         file.writelines(f"School {at},{school.row}\n" for at, school in enumerate(schools))
 
     command = [os.environ["PROGRAM"], "policy.json", "schools.csv"]
@@ -174,12 +256,17 @@ def run(schools, budget):
     ran = subprocess.run(command, capture_output=True, encoding="utf-8")
     if len(schools) > 1000:
         print(f"{len(schools):,} schools took {time.monotonic() - started:.1f} s")
-    assert ran.stderr == "", ran.stderr
-    return ran.returncode, ran.stdout
+    return ran.returncode, ran.stdout, ran.stderr
 
 
 def audit(schools, budget):
-    code, report = run(schools, budget)
+    code, report, errors = run(schools, budget)
+    if budget < SET_ASIDE:  # This is a cent too little when every school has closed.
+        refusal = "school-funding: policy.json: the reserve is more than the budget\n"
+        assert (code, report, errors) == (2, "", refusal)
+        return
+
+    assert errors == "", errors
     paragraphs = report.split("\n\n")
     summary, sections = paragraphs[: -len(schools)], paragraphs[-len(schools) :]
     counted = "# school" if len(schools) == 1 else "# schools"
@@ -191,7 +278,8 @@ def audit(schools, budget):
     def cost(cap):
         return sum(school.grant(cap) for school in schools)
 
-    assert list(map(number, found("  Entitlement +(.*)"))) == [s.entitlement for s in schools]
+    entitlements = [school.entitlement for school in schools if school.kind != "closed"]
+    assert list(map(number, found("  Entitlement +(.*)"))) == entitlements
     grants = list(map(number, found(r"School \d+: (\S+), .*")))
     floors = sum(school.floor for school in schools)
     if floors > spendable:
@@ -213,7 +301,10 @@ def audit(schools, budget):
     assert sum(grants) + reserve == budget and reserve >= SET_ASIDE
     by_figures = {}
     for school, grant in zip(schools, grants):
-        assert grant >= school.last_year - MAX_LOSS * school.students
+        if school.kind == "continuing":
+            assert grant >= school.baseline - MAX_LOSS * school.students
+        else:
+            assert grant == (nearest(school.entitlement) if school.kind == "new" else 0)
         assert by_figures.setdefault(school.figures, grant) == grant
 
     [accounts, _, transfers, _] = summary
@@ -227,10 +318,12 @@ def audit(schools, budget):
 
     excesses = [grant - nearest(school.entitlement) for school, grant in zip(schools, grants)]
     above, below = [e for e in excesses if e > 0], [-e for e in excesses if e < 0]
+    new, closed = (sum(school.kind == kind for school in schools) for kind in ("new", "closed"))
     check(transfers, [
         ("Protected # # above entitlement", len(above), sum(above)),
         ("Capped # # below entitlement", len(below), sum(below)),
-        ("At entitlement #", excesses.count(0)),
+        ("At entitlement #", excesses.count(0) - new - closed),
+        *(row for row in [("New #", new), ("Closed #", closed)] if row[1] > 0),
     ])
 
     cap_texts = found(r"Cap on gains: (\S+) per student")
@@ -257,9 +350,9 @@ def audit(schools, budget):
             assert cost(Fraction(shorter, scale)) != sum(grants)
 
 
-def audit_budgets(count, seed):
+def audit_budgets(count, seed, has_two_years):
     rng = random.Random(seed)
-    schools = [School(rng) for _ in range(count)]
+    schools = [School(rng, has_two_years) for _ in range(count)]
     schools += [school.twin() for school in rng.choices(schools, k=count // 4)]
     least = sum(school.floor for school in schools) + SET_ASIDE
     most = sum(school.grant(None) for school in schools) + SET_ASIDE
@@ -269,7 +362,13 @@ def audit_budgets(count, seed):
         audit(schools, budget)
 
 
-for small_seed in range(40):
-    audit_budgets(1 + small_seed % 10, small_seed)
-audit_budgets(8000, 0)
-assert reasons_seen == set(REASONS), reasons_seen
+def audit_files(has_two_years):
+    for small_seed in range(40):
+        audit_budgets(1 + small_seed % 10, small_seed, has_two_years)
+    audit_budgets(8000, 0, has_two_years)
+    unseen = set(REASONS) - reasons_seen
+    assert unseen == (set() if has_two_years else {"new", "closed"}), unseen
+
+
+if __name__ == "__main__":
+    audit_files(has_two_years=False)
