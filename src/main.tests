@@ -445,6 +445,21 @@ test "the example with all three kinds of school gets the report that's beside i
   })
 }
 
+test "saying that the students haven't changed changes no grant, cap or shortfall" with scenarios {
+  // These give a shortfall, a cut, a cap on gains and no cap.
+  rules = example_policy.replace("22400000", each("21000000", "22000000", "22400000", "30000000"))
+  column = ["last_year_students", "120.40", "850", "320.6", "12", "371", "371.0"]
+  var with_column = ""
+  for at, line in example_schools.lines() { with_column.add("{line},{column[at]}\n") }
+
+  with_tool(() => {
+    (usual, ran) = (run_on(rules, example_schools), run_on(rules, with_column))
+    expect ran.exit_code == usual.exit_code and ran.stdout.count("\n  Baseline") == 6
+    expect ran.stdout.cut_text("Banksia").0 == usual.stdout.cut_text("Banksia").0
+    expect headings(ran) == headings(usual)
+  })
+}
+
 fn refused(message: Str) -> CommandResult {
   CommandResult { exit_code: 2, stderr: "school-funding: {message}\n" }
 }
