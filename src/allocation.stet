@@ -32,6 +32,7 @@ pub spec fn Terms.applies_to(self, position: Position) -> Bool {
 // Says that the position is this school's, with the entitlement that the formula gives it.
 pub spec fn Terms.puts(self, school: School, position: Position) -> Bool {
   @applies_to(position)
+    and position.kind == school.kind()
     and position.students == school.students
     and position.baseline.value() == baseline.exact(school)
     and position.entitlement.value().equals(school.exact_entitlement(@base_per_student.value()))
@@ -48,9 +49,15 @@ pub fn positions_of(schools: [School], terms: Terms) -> List<Position> {
     position.entitlement == schools[at].entitlement(terms.base_per_student)
   }
 
-  schools.map(school => {
-    Position(school, school.entitlement(terms.base_per_student), terms.max_loss_per_student)
-  })
+  var positions = List<Position>()
+  for at, school in schools {
+    invariant terms.puts_all(schools[..at], positions)
+
+    entitlement = school.entitlement(terms.base_per_student)
+    positions.push(Position(school, entitlement, terms.max_loss_per_student))
+  }
+
+  positions
 }
 
 pub fn allocate(positions: [Position], terms: Terms) -> Allocation {
@@ -213,6 +220,25 @@ pub spec fn Allocation.pays_like_schools_alike(self, schools: [School]) -> Bool 
   }
 }
 
+pub proof fn no_cap_touches_new_or_closed(
+  allocation: Allocation,
+  schools: [School],
+  positions: [Position],
+  terms: Terms,
+) {
+  require terms.puts_all(schools, positions), allocation.follows_its_cap(positions)
+
+  spec base = terms.base_per_student.value()
+  claim allocation.pays_new_and_closed(schools, base)
+
+  prove every at, school in schools {
+    school.kind() is :continuing
+      or allocation.grants[at].value() == school.exact_entitlement(base).nearest()
+  } by {
+    ratio.equals_round_alike(positions[at].entitlement.value(), school.exact_entitlement(base))
+  }
+}
+
 pub proof fn like_schools_are_paid_alike(
   allocation: Allocation,
   schools: [School],
@@ -237,6 +263,7 @@ proof fn Terms.puts_likes_alike(self, a: School, b: School, first: Position, sec
 
   if a.is_like(b) {
     base = @base_per_student.value()
+    baseline.likes_start_alike(a, b)
     a.likes_are_entitled_alike(b, base)
     ratio.equals_compare_alike(
       first.entitlement.value(),

@@ -11,9 +11,9 @@ pub spec fn exact(school: School) -> Ratio {
 
   (grant, now) = (school.last_year_grant.value(), school.students.value())
   earlier = school.last_year_students else return grant
-  old_allowance = school.allowance_at(earlier.value())
-  if not old_allowance.is_at_most(grant) { return grant.times(now).over(earlier.value()) }
-  grant.minus(old_allowance).times(now).over(earlier.value()).plus(school.allowance_at(now))
+  (growth, old_allowance) = (now.over(earlier.value()), school.allowance_at(earlier.value()))
+  if not old_allowance.is_at_most(grant) { return grant.times(growth) }
+  grant.minus(old_allowance).times(growth).plus(school.allowance_at(now))
 }
 
 pub fn of(school: School) -> Fraction {
@@ -35,4 +35,38 @@ pub fn allowances(school: School, last_year_students: Fraction) -> (Fraction, Fr
   }
 
   (old_allowance, school.allowance_for(school.students))
+}
+
+pub proof fn likes_start_alike(a: School, b: School) {
+  require a.is_like(b)
+  claim a.kind() == b.kind() and exact(a).equals(exact(b))
+
+  prove a.kind() == b.kind()
+
+  if a.kind() is :continuing
+      and a.last_year_students is some(earlier_a)
+      and b.last_year_students is some(earlier_b) {
+    (then_a, then_b) = (earlier_a.value(), earlier_b.value())
+    (now_a, now_b) = (a.students.value(), b.students.value())
+    (grant_a, grant_b) = (a.last_year_grant.value(), b.last_year_grant.value())
+    (old_a, old_b) = (a.allowance_at(then_a), b.allowance_at(then_b))
+    (growth_a, growth_b) = (now_a.over(then_a), now_b.over(then_b))
+    a.likes_get_like_allowances(b, then_a, then_b)
+    a.likes_get_like_allowances(b, now_a, now_b)
+    ratio.equal_quotients(now_a, now_b, then_a, then_b)
+
+    // Either both grants are scaled whole, or neither is.
+    ratio.equals_compare_alike(old_a, old_b, grant_a, grant_b)
+    ratio.equal_products(grant_a, grant_b, growth_a, growth_b)
+
+    (rest_a, rest_b) = (grant_a.minus(old_a), grant_b.minus(old_b))
+    ratio.equal_sums(grant_a, grant_b, old_a.negated(), old_b.negated())
+    ratio.equal_products(rest_a, rest_b, growth_a, growth_b)
+    ratio.equal_sums(
+      rest_a.times(growth_a),
+      rest_b.times(growth_b),
+      a.allowance_at(now_a),
+      b.allowance_at(now_b),
+    )
+  }
 }

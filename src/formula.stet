@@ -238,13 +238,19 @@ pub proof fn School.likes_are_entitled_alike(self, other: School, base: Ratio) {
   require @is_like(other)
   claim @exact_entitlement(base).equals(other.exact_entitlement(base))
 
-  if @allowance is some(a) and other.allowance is some(b) {
-    like_allowances_pay_alike(a, b, @students.value(), other.students.value())
-  }
-
+  @likes_get_like_allowances(other, @students.value(), other.students.value())
   (mine, theirs) = (weighted_students(@groups), weighted_students(other.groups))
   like_groups_weigh_alike(@groups, other.groups)
   ratio.equal_sums(@allowance_due(), other.allowance_due(), mine.times(base), theirs.times(base))
+}
+
+pub proof fn School.likes_get_like_allowances(self, other: School, size: Ratio, other_size: Ratio) {
+  require are_like_allowances(@allowance, other.allowance), size.equals(other_size)
+  claim @allowance_at(size).equals(other.allowance_at(other_size))
+
+  if @allowance is some(a) and other.allowance is some(b) {
+    like_allowances_pay_alike(a, b, size, other_size)
+  }
 }
 
 pub proof fn like_counts_add_up_alike(first: [Group], second: [Group]) {

@@ -134,6 +134,7 @@ fn report_on(roll: [School], rules: Policy) -> Report {
     return Report { text, ending: :shortfall }
   }
 
+  proof allocation.no_cap_touches_new_or_closed(outcome, roll, positions, terms)
   proof allocation.like_schools_are_paid_alike(outcome, roll, positions, terms)
   cap = outcome.cap?.published
   var text = summary.of_allocation(outcome, positions, terms)

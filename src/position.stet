@@ -23,7 +23,11 @@ pub type Position {
     :continuing => max(@after_max_loss.value().ceiling(), 0)
     :new | :closed => @entitlement.value().nearest()
   }
-  claim if @kind is :continuing { @students.value().top > 0 }
+  claim if @kind is :continuing {
+    @students.value().top > 0
+  } else {
+    @after_max_loss.value().top <= 0
+  }
 
 pub fn Position.new(school: School, entitlement: Quantity, max_loss: Quantity) -> Position {
   claim result.students == school.students and result.baseline.value() == baseline.exact(school)

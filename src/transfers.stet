@@ -68,6 +68,10 @@ pub fn between(grants: [Integer], positions: [Position]) -> Transfers {
     invariant moved.at_entitlement + moved.new + moved.closed == done.count(excess => excess == 0)
     invariant moved.above.value() == done.sum(excess => max(excess, 0))
     invariant moved.below.value() == done.sum(excess => max(-excess, 0))
+    invariant grants[..at].sum(paid => paid.value())
+      == positions[..at].sum(position => position.entitlement.value().nearest())
+        + moved.above.value()
+        - moved.below.value()
 
     difference = grant.sub(positions[at].rounded_entitlement)
     prove difference.value() == all[at]
