@@ -131,7 +131,9 @@ pub fn students_in(groups: [Group]) -> Quantity {
 
 pub spec fn Group.weighted_students(self) -> Ratio { @students.value().times(@weight.value()) }
 
-spec fn weighted_students(groups: [Group]) -> Ratio {
+pub spec fn weighted_students(groups: [Group]) -> Ratio {
+  claim result.top >= 0
+
   last = groups.last() else return whole(0)
   weighted_students(groups[..groups.size - 1]).plus(last.weighted_students())
 }

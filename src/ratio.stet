@@ -78,6 +78,11 @@ pub proof fn adding_is_associative(a: Ratio, b: Ratio, c: Ratio) {
   claim a.plus(b).plus(c) == a.plus(b.plus(c))
 }
 
+pub proof fn subtracting_undoes_adding(total: Ratio, a: Ratio, b: Ratio) {
+  require total.equals(a.plus(b))
+  claim total.minus(a).equals(b)
+}
+
 pub proof fn scaling_distributes(a: Ratio, b: Ratio, factor: Ratio) {
   claim a.times(factor).plus(b.times(factor)).equals(a.plus(b).times(factor))
 }
