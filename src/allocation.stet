@@ -290,7 +290,7 @@ proof fn one_rule_pays_likes_alike(allocation: Allocation, positions: [Position]
   }
 }
 
-proof fn floors_are_cheapest(positions: [Position], terms: Terms) {
+pub proof fn floors_are_cheapest(positions: [Position], terms: Terms) {
   require every position in positions { terms.applies_to(position) }
   claim cost_under(positions, terms.max_loss_per_student.value().negated())
     == positions.sum(position => position.floor.value())
@@ -301,7 +301,7 @@ proof fn floors_are_cheapest(positions: [Position], terms: Terms) {
   }
 }
 
-proof fn grants_add_up_to_cost(positions: [Position], grants: [Integer], common: Ratio) {
+pub proof fn grants_add_up_to_cost(positions: [Position], grants: [Integer], common: Ratio) {
   require grants.size == positions.size
   require every at, position in positions { grants[at].value() == position.due_under(common) }
   claim grants.sum(grant => grant.value()) == cost_under(positions, common)
