@@ -50,9 +50,7 @@ pub fn positions_of(schools: [School], terms: Terms) -> List<Position> {
   }
 
   var positions = List<Position>()
-  for at, school in schools {
-    invariant terms.puts_all(schools[..at], positions)
-
+  for school in schools {
     entitlement = school.entitlement(terms.base_per_student)
     positions.push(Position(school, entitlement, terms.max_loss_per_student))
   }

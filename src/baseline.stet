@@ -51,6 +51,8 @@ pub proof fn likes_start_alike(a: School, b: School) {
     (grant_a, grant_b) = (a.last_year_grant.value(), b.last_year_grant.value())
     (old_a, old_b) = (a.allowance_at(then_a), b.allowance_at(then_b))
     (growth_a, growth_b) = (now_a.over(then_a), now_b.over(then_b))
+
+    // They have the same allowances in each year, and have grown as much.
     a.likes_get_like_allowances(b, then_a, then_b)
     a.likes_get_like_allowances(b, now_a, now_b)
     ratio.equal_quotients(now_a, now_b, then_a, then_b)
@@ -62,6 +64,8 @@ pub proof fn likes_start_alike(a: School, b: School) {
     (rest_a, rest_b) = (grant_a.minus(old_a), grant_b.minus(old_b))
     ratio.equal_sums(grant_a, grant_b, old_a.negated(), old_b.negated())
     ratio.equal_products(rest_a, rest_b, growth_a, growth_b)
+
+    // The new allowances go on top of equal amounts.
     ratio.equal_sums(
       rest_a.times(growth_a),
       rest_b.times(growth_b),

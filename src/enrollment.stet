@@ -45,11 +45,6 @@ pub proof fn growth_alone_is_no_gain_or_loss(earlier: School, school: School, ba
   ratio.equal_products(rest, before.times(base), growth, growth)
   ratio.equal_products(before.times(growth), now, base, base)
   prove before.times(base).times(growth) == before.times(growth).times(base)
-  ratio.equality_is_transitive(
-    rest.times(growth),
-    before.times(growth).times(base),
-    now.times(base),
-  )
 
   // The new allowance makes up the entitlement.
   ratio.equal_sums(rest.times(growth), now.times(base), new_allowance, new_allowance)
