@@ -34,8 +34,8 @@ It exits with 0 if it made the grants, 1 if it reported a shortfall, 2 for bad i
 report couldn't be written. If a pipe's reader stops early, as with `| head`, SIGPIPE ends it quietly,
 which a shell shows as 141.
 
-10,000 schools take about a second. Long decimals are slower: with 26 columns of counts that have 15
-decimals each, they take about 12 seconds.
+10,000 schools take about a second, with or without last year's students. Long decimals are slower:
+with 26 columns of counts that have 15 decimals each, they take about four times as long.
 
 ## The inputs
 
@@ -55,10 +55,11 @@ The policy is JSON, as in [examples/policy.json](examples/policy.json):
 
 The schools are CSV, as in [examples/schools.csv](examples/schools.csv). The columns are `school`,
 `last_year_grant`, and one for each weight, which counts its students. If the policy has allowances,
-the column `allowance` names the school's, or is empty.
+the column `allowance` names the school's, or is empty. The column `last_year_students` is optional,
+and is [explained below](#following-enrollment).
 
-The file gives only this year's students, so the floor and the cap apply to a school's whole grant.
-Beware of two results:
+In a file without that column, the floor and the cap apply to a school's whole grant. Beware of two
+results:
 
 - **Growth in enrollment counts as a gain,** so the money for a school's extra students is capped too.
 - **A new school with 0 for last year's grant has its whole grant capped.** Give it a notional grant
@@ -77,8 +78,9 @@ taken for a school,** so remove it first.
 ## How a grant is worked out
 
     entitlement    base × each weight × its students, added up, plus the allowance
-    floor          last year's grant - maximum loss × students, rounded up, and at least $0
-    capped amount  last year's grant + cap × students
+    baseline       last year's grant, adjusted for enrollment if the file has last_year_students
+    floor          baseline - maximum loss × students, rounded up, and at least $0
+    capped amount  baseline + cap × students
     grant          the lesser of the entitlement and the capped amount, to the nearest dollar
                    (a half goes up), or the floor if that's more
 
@@ -91,6 +93,43 @@ those few dollars join the reserve. So does any surplus when no cap is needed.
 
 [NOTES.md](NOTES.md) has the rules that settle what the specification left open.
 
+## Following enrollment
+
+Add the column `last_year_students`, with a number in every row, so that growth isn't capped and
+students who have left aren't protected. No weight may have that name.
+
+    school,last_year_grant,last_year_students,primary,secondary,low_ses,indigenous,allowance
+    Acacia Rise Primary,0,0,100,0,20,2,small_primary
+    Mulga Creek,297000,12,8,0,6,5,small_primary
+    Quandong Siding,205000,6,0,0,0,0,small_primary
+
+**A continuing school,** such as Mulga Creek, has students in both years. Its floor and its capped
+amount start from its baseline, which is never rounded:
+
+    (last year's grant - old allowance) × students / last year's students + new allowance
+
+The old and new allowances are what this policy's allowance pays the school at last year's and this
+year's students, so its fixed costs aren't scaled. Both are $0 if it has no allowance, or if last
+year's grant is less than the old one. The report shows the working, and splits the change in two:
+
+    Last year      $297,000, for an enrollment of 12
+    Baseline       ($297,000 - $150,000) × 8 / 12 + $150,000 = $248,000
+    Floor          $248,000 - 8 × $150 = $246,800
+    Capped amount  $248,000 + 8 × $23.647 = $248,189.176
+    Grant          $247,200, the entitlement, to the nearest dollar
+    Change         -$49,800: -$49,000 for enrollment, -$800 for the transition
+
+**A new school,** such as Acacia Rise, had no students last year. Its floor and its grant are its
+entitlement to the nearest dollar, so no cap touches it, and it counts toward a shortfall. It's
+refused unless its last year's grant is 0, since a mistyped count would strip a school of its
+protection.
+
+**A closed school,** such as Quandong Siding, has no students this year. It gets $0, even if it names
+an allowance. A school with no students in either year is refused.
+
+These rows are from [examples/two-years](examples/two-years), which has the policy, the schools and
+the whole report.
+
 ## What's proved
 
 These hold for any policy and schools, up to the amounts that are handed to the report's wording.
@@ -98,22 +137,35 @@ These hold for any policy and schools, up to the amounts that are handed to the 
 Reading:
 
 - A number is read as exactly what its digits say, so 120.4 and 120.40 are equal.
-- A school's counts, last year's grant and allowance come from the columns with those names, and its
-  weights are the policy's. Its students are the sum of its enrollments.
+- A school's counts, last year's grant and students, and allowance come from the columns with those
+  names, and its weights are the policy's. Its students are the sum of its enrollments.
+- A school that had a grant last year is never taken for a new one.
 - In a school's row, every cell that isn't blank is in one of those columns or in `school`, and none
   of those columns comes twice.
 - No school that's read is dropped, and no two have the same name.
 
 The grants:
 
-- An entitlement is exactly what the formula above gives, and is never negative. An allowance
-  follows its taper, and stays between nothing and its full amount.
+- An entitlement and a baseline are exactly what the formulas above give, and no entitlement is
+  negative. An allowance follows its taper, and stays between nothing and its full amount.
 - The grants and the reserve add up to the policy's budget to the cent, and the policy's reserve
   isn't spent.
-- No school loses more than the maximum for each student, even by rounding, and no grant is negative.
-- Schools with the same counts, last year's grant and allowance get the same grant, however their
-  figures are written. So do any with the same students, last year's grant and entitlement.
+- No continuing school falls below its baseline by more than the maximum for each student, even by
+  rounding, and no grant is negative. Without `last_year_students`, every school is continuing.
+- Schools with the same counts, last year's grant and students, and allowance get the same grant,
+  however their figures are written. So do any continuing schools with the same students, baseline
+  and entitlement.
 - Grants are refused just when the floors are unaffordable, and the shortfall is exact.
+
+Enrollment:
+
+- If a continuing school got exactly what this formula gives for last year's students, and all its
+  counts have changed in the same proportion, its baseline is exactly its entitlement.
+- Whenever grants are made, a new school gets its entitlement to the nearest dollar, and a closed
+  school gets nothing.
+- Giving each school the same students last year as this year changes no grant, published cap or
+  shortfall. This is proved of the schools once they're read. That adding the column leaves the rest
+  of the file's reading alone is only tested.
 
 The cap:
 
@@ -127,7 +179,8 @@ The report:
 - If there are grants, an explanation is made for each school, once and in order, from its own grant
   and the published cap. Its heading and its Grant row have that grant's digits.
 - The reason that's chosen for a grant is true of it. A school is called protected just if it gets
-  more than its entitlement to the nearest dollar, and capped just if it gets less.
+  more than its entitlement to the nearest dollar, and capped just if it gets less. It's called new
+  or closed just if it is.
 - The counts and the totals above and below entitlement are right, and account for the whole
   difference between the grants and the rounded entitlements.
 
@@ -147,11 +200,13 @@ and no grant depends on it.
   skipped as blank, that blank margins change nothing, which names are totals, and which files are
   accepted or refused, with what message and line.
 - The report's wording and layout: which figure goes beside which label, the sentence for each
-  reason, the working that's shown, and the digits of any amount that may have decimals, including
-  the cap and the reserve. So is each school's explanation when there's a shortfall.
+  reason, the working that's shown, the change and its two parts, and the digits of any amount that
+  may have decimals, including the cap and the reserve. So is each school's explanation when there's
+  a shortfall.
 - The command line, opening the files, putting the report together and printing it, and the exit
   codes.
 - The speed.
 
 The tests compare the grants and the cap with a model that pays a dollar at a time. test/audit.py
-works out every figure and reason in the printed report again in Python, for up to 10,000 schools.
+works out every figure and reason in the printed report again in Python, for up to 10,000 schools,
+and test/audit_two_years.py does that for files with last year's students.
