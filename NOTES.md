@@ -28,7 +28,7 @@ None.
 - In a file with the column, a school with no students in both years is refused as having none, whatever its last year's grant.
 - A closed school's allowance pays nothing, but still has to be one of the policy's.
 - No weight may be named `last_year_students`, whether or not the file has that column.
-- The two parts of a "Change" are exact, and are cut off with "…" if their decimals never end. So as printed, they may add up to a cent less than the whole.
+- The two parts of a "Change" are exact, and are cut off with "…" if their decimals never end. So as printed, their sum may be a cent off the whole.
 - If the budget covers the floors but not a cap of zero, the cap goes below zero, and becomes a common cut per student that stops at each school's floor.
 - A cap is reproducible if a school gets its exact grant from it and its own figures, with no other school's. So the cap is solved with the rounding included, and spare dollars aren't handed out afterward to chosen schools.
 - The analyst may set a reserve aside. The report adds what couldn't be spent to it, and shows the two parts.

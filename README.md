@@ -125,7 +125,7 @@ refused unless its last year's grant is 0, since a mistyped count would strip a 
 protection.
 
 **A closed school,** such as Quandong Siding, has no students this year. It gets $0, even if it names
-an allowance. A school with no students in either year is refused.
+an allowance. If it had no students last year too, it's refused.
 
 These rows are from [examples/two-years](examples/two-years), which has the policy, the schools and
 the whole report.
