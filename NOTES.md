@@ -2,7 +2,8 @@
 
 ## Open questions
 
-None.
+- Should `max_grant_per_student` ever cut through a floor? The ticket that added it says that a school that would get more than its limit gets the limit, with no exception. But a limit below a school's floor would break rule 2, and one below a new school's entitlement would break rule 11. The ticket names neither rule, so they win: such a school gets its floor, which is more than its limit, and isn't called limited.
+- What should a school be called if its limit holds it down to such a floor, below its entitlement? The ticket has no word for it. For now it's headed and counted as "capped", even if there's no cap, and its Grant row says "the floor, which is above the limit".
 
 ## Rules that must always hold
 
@@ -12,12 +13,16 @@ None.
 4. If the floors are unaffordable, no grants are made, and the exact shortfall is reported.
 5. The cap is as generous as the budget allows, so money isn't held back while a higher cap could spend it.
 6. The published cap reproduces every grant, and no cap with fewer decimals does.
-7. Entitlements and baselines are exact: nothing is rounded before the grant and its floor.
+7. Entitlements and baselines are exact: nothing is rounded before the grant, its floor and its limit.
 8. Adding blank rows or blank columns to a schools file never changes its report.
 9. No cell that has something in it is silently ignored.
 10. A change in enrollment alone is neither a gain nor a loss. If a continuing school got exactly what this formula gives for last year's students, and all its counts have changed in the same proportion, its baseline is exactly its entitlement.
 11. Whenever grants are made, a new school gets its entitlement to the nearest dollar, and a closed school gets nothing.
 12. Adding the column `last_year_students` with every school's students unchanged changes no grant, cap or shortfall.
+13. No school gets more than its limit, unless its floor is more, and then it gets just its floor.
+14. A school that's called limited gets exactly its limit, and would have got more under the published cap, or with no cap if there's none.
+15. Money that a limit holds back never goes to the reserve while a higher cap could spend it.
+16. A policy without `max_grant_per_student` limits no school, and its report says nothing of limits.
 
 ## Other rules
 
@@ -35,6 +40,8 @@ None.
 - The shortfall is measured after each floor is rounded up to a whole dollar, so it's the least that would have to be added to the budget.
 - No two schools may have the same name, whatever its case, since that's usually a row that was pasted twice. If real schools share one, the analyst adds a town or a number to each.
 - A number may have any number of decimals, so that nothing is rounded. The search slows down as counts get longer or tinier: among 10,000 schools, one whose students have 300 zeros after the point makes it take over a minute.
+- A `max_grant_per_student` of `null` is refused, and isn't taken for no limit.
+- A school whose limit equals its floor is limited, if it would have got more.
 - If several caps with the fewest decimals give the same grants, the highest is published.
 - The budget and the reserve may have cents, but not fractions of a cent, and the reserve can't be more than the budget.
 - Both files have to be UTF-8. A number in the policy may be in quotes.
