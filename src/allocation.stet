@@ -4,7 +4,7 @@ import big { Integer }
 import ./baseline
 import ./cap { cost_under }
 import ./formula { School }
-import ./fraction { Fraction, Quantity }
+import ./fraction { Fraction, Positive, Quantity }
 import ./position { Position }
 import ./publish { PublishedCap }
 import ./ratio { Ratio, whole }
@@ -13,11 +13,12 @@ pub data Terms {
   budget_cents: Integer,
   set_aside_cents: Integer,
   max_loss_per_student: Quantity,
+  max_grant_per_student: Positive? = none,
   base_per_student: Quantity,
 }
 
 // The grants are whole dollars, in the order of the schools. The reserve is what was set aside, and
-// what couldn't be spent. There's no cap if the budget pays for every entitlement and floor.
+// what couldn't be spent. There's no cap if the budget pays for every grant without one.
 pub data Allocation { grants: List<Integer>, reserve_cents: Integer, cap: Cap? }
 
 // `limit` is the lowest cap that's unaffordable.
@@ -27,6 +28,7 @@ pub data Shortfall { cents: Integer }
 
 pub spec fn Terms.applies_to(self, position: Position) -> Bool {
   position.after_max_loss.value() == position.moved_by(@max_loss_per_student.value().negated())
+    and position.has_limit_from(@max_grant_per_student)
 }
 
 // Says that the position is this school's, with the entitlement that the formula gives it.
@@ -52,7 +54,9 @@ pub fn positions_of(schools: [School], terms: Terms) -> List<Position> {
   var positions = List<Position>()
   for school in schools {
     entitlement = school.entitlement(terms.base_per_student)
-    positions.push(Position(school, entitlement, terms.max_loss_per_student))
+    positions.push(
+      Position(school, entitlement, terms.max_loss_per_student, terms.max_grant_per_student)
+    )
   }
 
   positions

@@ -1,5 +1,5 @@
 import ./examples { number, over, position }
-import ./model { Answer, Cents, LossCents, ShortCap, Sketch }
+import ./model { Answer, Cents, LimitCents, LossCents, ShortCap, Sketch }
 
 fn terms(budget_cents: Int, set_aside_cents: Int = 0) -> Terms {
   Terms {
@@ -69,10 +69,45 @@ test "a new school counts toward a shortfall and escapes a cut, and a closed one
   expect outcome(schools[3..], terms(50_000)) == "[500, 0] 0 uncapped"
 }
 
-fn answer(sketches: [Sketch], loss_cents: Int, budget_cents: Int, set_aside_cents: Int) -> Answer {
+// Without a limit, these are the schools of `two_gainers_and_a_loser`.
+fn outcome_with_limit(max_grant: Str, budget_cents: Int) -> Text {
+  given = Terms { ..terms(budget_cents), max_grant_per_student: number(max_grant) }
+  figures = [("3", "1000", "1600"), ("7", "2000", "3000"), ("10", "3000.01", "2000")]
+  positions = figures.map(
+    ((students, last_year, entitlement)) => Position(
+      examples.school(students, last_year),
+      number(entitlement),
+      given.max_loss_per_student,
+      given.max_grant_per_student,
+    )
+  )
+
+  outcome(positions, given)
+}
+
+test "what a limit holds back goes to capped schools, and only then to the reserve" {
+  expect outcome_with_limit("9999", 690_100) == "[1300, 2700, 2901] 0 capped"
+  expect outcome_with_limit("400", 690_100) == "[1200, 2800, 2901] 0 uncapped"
+  expect outcome_with_limit("420", 690_100) == "[1260, 2740, 2901] 0 capped"
+  expect outcome_with_limit("350", 690_100) == "[1050, 2450, 2901] 50000 uncapped"
+}
+
+test "a limit lowers no floor, and so no shortfall" {
+  expect outcome_with_limit("1", 580_099) == "1 cents short"
+  expect outcome_with_limit("1", 580_100) == "[970, 1930, 2901] 0 uncapped"
+}
+
+fn answer(
+  sketches: [Sketch],
+  loss_cents: Int,
+  budget_cents: Int,
+  set_aside_cents: Int,
+  limit_cents: Int? = none,
+) -> Answer {
   given = Terms {
     ..terms(budget_cents, set_aside_cents),
     max_loss_per_student: over(loss_cents, 100),
+    max_grant_per_student: if limit_cents is some(cents) { over(cents, 100) } else { none },
   }
 
   schools = sketches.map(sketch => School {
@@ -121,4 +156,21 @@ test "it agrees with handing out a dollar at a time" (
 
   expect answer(sketches, loss_cents, budget_cents, set_aside_cents)
     == model.answer(sketches, loss_cents, budget_cents, set_aside_cents)
+}
+
+test "with a limit, it agrees with handing out a dollar at a time" (
+  sketches: List<Sketch>,
+  loss_cents: LossCents,
+  limit_cents: LimitCents,
+  generosity: Percent,
+) {
+  ample_cents = 1_000_000_000
+  :paid(uncapped, _, none) = model.answer(sketches, loss_cents, ample_cents, 0, limit_cents)
+    else panic("that pays for everything")
+
+  floors = sketches.sum(sketch => sketch.floor(loss_cents))
+  budget_cents = (floors - 1) * 100 + (uncapped.sum() - floors + 2) * generosity
+
+  expect answer(sketches, loss_cents, budget_cents, 0, limit_cents)
+    == model.answer(sketches, loss_cents, budget_cents, 0, limit_cents)
 }

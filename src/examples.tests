@@ -30,6 +30,11 @@ pub fn position(students: Str, last_year: Str, entitlement: Str, max_loss: Str =
   Position(school(students, last_year), number(entitlement), number(max_loss))
 }
 
+// A school of 10 students, whose floor is $100 less than last year's grant.
+pub fn with_limit(max_grant: Str, last_year: Str, entitlement: Str) -> Position {
+  Position(school("10", last_year), number(entitlement), number("10"), number(max_grant))
+}
+
 pub const policy_text = """
   \{
     "budget": 1000000.50,

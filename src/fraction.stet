@@ -102,6 +102,12 @@ pub fn Fraction.nearest(self) -> Integer {
   divide_down(@top.mul_int(2).add(@bottom), @bottom.mul_int(2))
 }
 
+pub fn Fraction.rounded_down(self) -> Integer {
+  claim result.value() == @value().rounded_down()
+
+  divide_down(@top, @bottom)
+}
+
 pub fn Fraction.ceiling(self) -> Integer {
   claim result.value() == @value().ceiling()
 

@@ -24,3 +24,9 @@ test "the ceiling leaves a whole number alone" {
     expect over(quarters, 4).ceiling().to_int() == expected
   }
 }
+
+test "rounding down leaves a whole number alone" {
+  for (quarters, expected) in [(-5, -2), (-4, -1), (0, 0), (3, 0), (4, 1), (7, 1)] {
+    expect over(quarters, 4).rounded_down().to_int() == expected
+  }
+}

@@ -5,6 +5,7 @@
 pub type Tenths = Int where 0 <= it <= 40
 pub type Cents = Int where 0 <= it <= 3000
 pub type LossCents = Int where 0 <= it <= 500
+pub type LimitCents = Int where 1 <= it <= 3000
 
 pub data Sketch {
   student_tenths: Tenths,
@@ -37,6 +38,12 @@ pub fn Sketch.rounded_entitlement(self) -> Int {
   if @student_tenths == 0 { 0 } else { (@entitlement_cents + 50) / 100 }
 }
 
+// Says whether the school may have another dollar, if the budget can pay for it.
+fn Sketch.has_room_after(self, grant: Int, limit_cents: Int?) -> Bool {
+  if limit_cents is some(cents) and (grant + 1) * 1000 > cents * @student_tenths { return false }
+  grant < @rounded_entitlement()
+}
+
 // The cap that takes the school to 50 cents past `grant`.
 fn Sketch.step_after(self, grant: Int) -> Step {
   earlier = @earlier_tenths()
@@ -51,6 +58,7 @@ pub fn answer(
   loss_cents: Int,
   budget_cents: Int,
   set_aside_cents: Int,
+  limit_cents: Int? = none,
 ) -> Answer {
   spendable = budget_cents - set_aside_cents
   var grants = schools.map(school => school.floor(loss_cents))
@@ -61,7 +69,7 @@ pub fn answer(
     reserve_cents = budget_cents - grants.sum() * 100
     var waiting = List<(Int, Step)>()
     for at, school in schools {
-      if grants[at] < school.rounded_entitlement() {
+      if school.has_room_after(grants[at], limit_cents) {
         waiting.push((at, school.step_after(grants[at])))
       }
     }

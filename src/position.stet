@@ -4,11 +4,11 @@
 import big { Integer }
 import ./baseline
 import ./formula { Kind, School }
-import ./fraction { Fraction, Quantity }
+import ./fraction { Fraction, Positive, Quantity }
 import ./ratio { Ratio, half_below, whole }
 
 // Where a school stands between its baseline and the new formula. A new or a closed school has its
-// entitlement for a floor, which is why no cap touches it.
+// entitlement for a floor, which is why no cap or limit touches it.
 pub type Position {
   pub readonly kind: Kind,
   pub readonly students: Quantity,
@@ -17,6 +17,7 @@ pub type Position {
   pub readonly rounded_entitlement: Integer,
   pub readonly after_max_loss: Fraction,
   pub readonly floor: Integer,
+  pub readonly grant_limit: Integer?,  // The floor outranks this.
 }
   claim @rounded_entitlement.value() == @entitlement.value().nearest()
   claim @floor.value() == match @kind {
@@ -29,10 +30,16 @@ pub type Position {
     @after_max_loss.value().top <= 0
   }
 
-pub fn Position.new(school: School, entitlement: Quantity, max_loss: Quantity) -> Position {
+pub fn Position.new(
+  school: School,
+  entitlement: Quantity,
+  max_loss: Quantity,
+  max_grant: Positive? = none,
+) -> Position {
   claim result.students == school.students and result.baseline.value() == baseline.exact(school)
   claim result.kind == school.kind() and result.entitlement == entitlement
   claim result.after_max_loss.value() == result.moved_by(max_loss.value().negated())
+  claim result.has_limit_from(max_grant)
 
   start = baseline.of(school)
   after_max_loss = start.add(max_loss.neg().mul(school.students))
@@ -50,7 +57,15 @@ pub fn Position.new(school: School, entitlement: Quantity, max_loss: Quantity) -
     rounded_entitlement: entitlement.nearest(),
     after_max_loss,
     floor,
+    grant_limit: max_grant?.mul(school.students).rounded_down(),
   }
+}
+
+// Says that the limit is so much for each student, rounded down, or that there's none.
+pub spec fn Position.has_limit_from(self, max_grant: Positive?) -> Bool {
+  per_student = max_grant else return @grant_limit is none
+  @grant_limit is some(most)
+    and most.value() == per_student.value().times(@students.value()).rounded_down()
 }
 
 // The baseline, changed by so many dollars for each student.
@@ -58,13 +73,17 @@ pub spec fn Position.moved_by(self, per_student: Ratio) -> Ratio {
   @baseline.value().plus(per_student.times(@students.value()))
 }
 
-pub spec fn Position.due_under(self, cap: Ratio) -> Int {
-  max(@floor.value(), min(@entitlement.value().nearest(), @moved_by(cap).nearest()))
+// The entitlement to the nearest dollar, or the limit if that's less.
+pub spec fn Position.target(self) -> Int {
+  rounded = @entitlement.value().nearest()
+  if @grant_limit is some(most) { min(rounded, most.value()) } else { rounded }
 }
 
-pub spec fn Position.due_uncapped(self) -> Int {
-  max(@floor.value(), @entitlement.value().nearest())
+pub spec fn Position.due_under(self, cap: Ratio) -> Int {
+  max(@floor.value(), min(@target(), @moved_by(cap).nearest()))
 }
+
+pub spec fn Position.due_uncapped(self) -> Int { max(@floor.value(), @target()) }
 
 // Says that two schools have the same figures, however those are written.
 pub spec fn Position.is_like(self, other: Position) -> Bool {
@@ -86,13 +105,20 @@ pub fn Position.grant_under(self, cap: Fraction) -> Integer {
   // Rounding never takes a school past its maximum loss, or asks it to pay.
   claim @after_max_loss.value().is_at_most(whole(result.value())) and result.value() >= 0
 
-  larger(@floor, smaller(@rounded_entitlement, @capped_amount(cap).nearest()))
+  larger(@floor, smaller(@limited_entitlement(), @capped_amount(cap).nearest()))
 }
 
 pub fn Position.uncapped_grant(self) -> Integer {
   claim result.value() == @due_uncapped()
 
-  larger(@floor, @rounded_entitlement)
+  larger(@floor, @limited_entitlement())
+}
+
+fn Position.limited_entitlement(self) -> read Integer {
+  claim result.value() == @target()
+
+  if @grant_limit is some(most) and most.compare(@rounded_entitlement) < 0 { return most }
+  @rounded_entitlement
 }
 
 // Says that the school's grant under `cap` doesn't rise before `limit`, or by more than a dollar at
@@ -108,7 +134,7 @@ pub fn Position.next_rise(self, cap: Fraction) -> Fraction? {
   claim if result is some(rise) { @due_under(rise.value()) > @due_under(cap.value()) }
 
   grant = @grant_under(cap)
-  if grant.compare(@rounded_entitlement) >= 0 { return none }
+  if grant.compare(@limited_entitlement()) >= 0 { return none }
 
   rise = @cap_for(Fraction { top: grant.mul_int(2).add_int(1), bottom: Integer.from_int(2) })
   proof ratio.nearest_reaches(@moved_by(rise.value()), grant.value() + 1)

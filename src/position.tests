@@ -1,4 +1,4 @@
-import ./examples { number, position }
+import ./examples { number, position, with_limit }
 
 fn Position.grant(self, cap: Str) -> Int? { @grant_under(number(cap)).to_int() }
 
@@ -61,4 +61,33 @@ test "a closed school isn't protected" {
   expect closed.floor.to_int() == 0
   expect closed.grant(each("-40", "0", "500")) == 0
   expect closed.next_rise(number("-40")) is none
+}
+
+test "a gain stops at the limit, which is rounded down" {
+  gainer = with_limit("120.09", last_year: "1000", entitlement: "2000")
+  expect gainer.grant("19.9") == 1199
+  expect gainer.grant(each("20", "20.1", "500")) == 1200
+  expect gainer.uncapped_grant().to_int() == 1200
+  expect gainer.next_rise(number("19.9"))?.equals(number("19.95")) == true
+  expect gainer.next_rise(number("19.95")) is none
+}
+
+test "a limit counts this year's students" {
+  school = examples.school("12", "1000", last_year_students: "10")
+  grown = Position(school, number("2000"), max_loss: number("10"), max_grant: number("110"))
+  expect grown.uncapped_grant().to_int() == 1320
+}
+
+test "a limit never takes a school below its floor" {
+  school = with_limit("50", last_year: "1000", entitlement: each("400", "700", "900", "2000"))
+  expect school.grant(each("-40", "0", "500")) == 900
+  expect school.uncapped_grant().to_int() == 900
+  expect school.next_rise(number("-40")) is none
+}
+
+test "a limit never takes a new school below its entitlement" {
+  school = examples.school("10", "0", last_year_students: "0")
+  opened = Position(school, number("900"), max_loss: number("10"), max_grant: number("50"))
+  expect opened.grant(each("-40", "0", "500")) == 900
+  expect opened.uncapped_grant().to_int() == 900
 }

@@ -50,6 +50,13 @@ pub spec fn Ratio.nearest(self) -> Int {
   (2 * @top + @bottom).floor_div(2 * @bottom)
 }
 
+// The greatest whole number that isn't above it.
+pub spec fn Ratio.rounded_down(self) -> Int {
+  claim result * @bottom <= @top < (result + 1) * @bottom
+
+  @top.floor_div(@bottom)
+}
+
 // The least whole number that isn't below it.
 pub spec fn Ratio.ceiling(self) -> Int {
   claim (result - 1) * @bottom < @top <= result * @bottom
