@@ -17,6 +17,8 @@ table Reason   | label: Str       | words: Str {
   entitled     | "at entitlement" | "the entitlement, to the nearest dollar"
   capped       | "capped"         | "the capped amount, to the nearest dollar"
   cut_to_floor | "capped"         | "the floor, which is above the capped amount"
+  limited      | "limited"        | "the limit"
+  over_limit   | "capped"         | "the floor, which is above the limit"
   new          | "new"            | "the entitlement, to the nearest dollar"
   closed       | "closed"         | "as the school has closed"
 }
@@ -35,6 +37,7 @@ fn reason_for(grant: Integer, position: Position, cap: PublishedCap?) -> Reason 
   proved require is_due(grant, position, cap)
   spec paid = grant.value()
   spec entitlement = position.entitlement.value()
+  spec is_limited = position.is_held_to_limit(paid, cap?.value())
 
   // The reason's words are true of the grant.
   claim match result {
@@ -45,12 +48,18 @@ fn reason_for(grant: Integer, position: Position, cap: PublishedCap?) -> Reason 
     :cut_to_floor => cap is some(chosen)
       and paid == position.floor.value()
       and not whole(paid).is_at_most(position.moved_by(chosen.value()))
+    :limited => paid == position.grant_limit?.value()
+    :over_limit =>
+      position.grant_limit is some(most) and paid == position.floor.value() and paid > most.value()
   }
 
+  // A school is told that it's limited just if it gets exactly its limit, and would have got more.
+  claim (result.label == "limited") == is_limited
+
   // A school is told that it's protected just if it gets more than the formula gives, and that it's
-  // capped just if it gets less.
+  // capped just if it gets less and isn't limited.
   claim (result.label == "protected") == (paid > entitlement.nearest())
-  claim (result.label == "capped") == (paid < entitlement.nearest())
+  claim (result.label == "capped") == (paid < entitlement.nearest() and not is_limited)
 
   // The others get just what the formula gives, and are told apart by their kind.
   claim (result.label == "new") == (position.kind is :new)
@@ -68,9 +77,13 @@ fn reason_for(grant: Integer, position: Position, cap: PublishedCap?) -> Reason 
     }
   }
 
-  chosen = cap else panic("only a cap keeps a grant below its entitlement")
-  capped_amount = position.capped_amount(chosen.per_student()).nearest()
-  if grant.compare(capped_amount) == 0 { :capped } else { :cut_to_floor }
+  per_student = cap?.per_student()
+  if position.is_limited(grant, per_student) { return :limited }
+
+  // If it isn't the cap that holds this school back, it's a limit that stopped at the floor.
+  common = per_student else return :over_limit
+  versus_cap = grant.compare(position.capped_amount(common).nearest())
+  if versus_cap < 0 { :over_limit } else if versus_cap == 0 { :capped } else { :cut_to_floor }
 }
 
 pub fn of_grant(
@@ -101,6 +114,10 @@ pub fn of_grant(
       "Capped amount",
       "{dollars(position.baseline)} + {readable(school.students)} × {chosen} = {dollars(amount)}",
     ])
+  }
+
+  if reason is :limited and terms.max_grant_per_student is some(max_grant) {
+    rows.push(["Limit", limit_working(school.students, max_grant, grant)])
   }
 
   rows.push(["Grant", "{whole_dollars(grant)}, {reason.words}"])
@@ -186,6 +203,13 @@ fn floor_working(position: Position, max_loss: Fraction) -> Text {
   working = "{dollars(position.baseline)} - {loss} = {dollars(position.after_max_loss)}"
   if position.after_max_loss.equals(Fraction.of(position.floor)) { return working }
   "{working}, raised to {whole_dollars(position.floor)}"
+}
+
+fn limit_working(students: Fraction, max_grant: Fraction, limit: Integer) -> Text {
+  exact = max_grant.mul(students)
+  working = "{readable(students)} × {dollars(max_grant)} = {dollars(exact)}"
+  if exact.equals(Fraction.of(limit)) { return working }
+  "{working}, lowered to {whole_dollars(limit)}"
 }
 
 fn describe_change(school: School, position: Position, grant: Fraction) -> Text {

@@ -1,11 +1,12 @@
-import ./examples { policy_text }
+import ./examples { number, policy_text }
 import ./policy
 import ./schools
 
 // Explains one row of a schools file under the example policy, and a cap in cents.
-fn explain(row: Str, cap_cents: Int?) -> Text {
+fn explain(row: Str, cap_cents: Int?, max_grant: Str? = none) -> Text {
   rules = policy.read(policy_text)
-  terms = rules.terms()
+  var terms = rules.terms()
+  if max_grant is some(amount) { terms.max_grant_per_student = number(amount) }
   roll = schools.read("school,last_year_grant,primary,secondary,low_ses,allowance\n{row}", rules)
   [position] = allocation.positions_of(roll, terms) else panic("there's one row")
   cap = cap_cents.map(cents => PublishedCap { units: Integer.from_int(cents), places: 2 })
@@ -61,6 +62,60 @@ test "a cut that's stopped by the floor" {
   text = explain("Wattle,5000.20,1,0,0,", cap_cents: -14_999)
   expect text.contains("$5,000.20 + 1 × -$149.99 = $4,850.21\n")
   expect text.contains("$4,851, the floor, which is above the capped amount\n")
+}
+
+test "a limited school shows its limit, which is rounded down" {
+  expect explain("Mulga,238000,12.5,0,0,small", cap_cents: 100_001, max_grant: "20000.7") == """
+    Mulga: $250,008, limited
+      Students       12.5
+      Entitlement    $262,500
+        primary      12.5 × 1 × $9,000 = $112,500
+        allowance    $150,000, in full up to 15 students
+      Last year      $238,000
+      Floor          $238,000 - 12.5 × $150 = $236,125
+      Capped amount  $238,000 + 12.5 × $1,000.01 = $250,500.125
+      Limit          12.5 × $20,000.70 = $250,008.75, lowered to $250,008
+      Grant          $250,008, the limit
+      Change         +$12,008
+
+    """
+}
+
+// This school's floor is $198,500, and its entitlement is $240,000.
+const boronia = "Boronia,200000,10,0,0,small"
+
+test "a school is limited just if it would have got at least a dollar more" {
+  for (cap_cents, max_grant, heading) in [
+    (some(100_004), "21000", "$210,000, capped"),
+    (some(100_005), "21000", "$210,000, limited"),
+    (none, "24000", "$240,000, at entitlement"),
+    (none, "23999.99", "$239,999, limited"),
+    (none, "19850", "$198,500, limited"),
+    (some(-15_001), "19850", "$198,500, capped"),
+  ] {
+    text = explain(boronia, cap_cents, max_grant)
+    expect text.starts_with("Boronia: {heading}\n")
+    expect text.contains("\n  Limit ") == heading.ends_with("limited")
+  }
+}
+
+test "a school whose floor is above its limit gets the floor, and isn't called limited" {
+  (cap_cents, reason) = each(
+    (none, "the floor, which is above the limit"),
+    (some(1), "the floor, which is above the limit"),
+    (some(-14_999), "the capped amount, to the nearest dollar"),
+    (some(-15_099), "the floor, which is above the capped amount"),
+  )
+
+  text = explain(boronia, cap_cents, max_grant: "19849.99")
+  expect text.starts_with("Boronia: $198,500, capped\n") and not text.contains("Limit")
+  expect text.contains(" $198,500, {reason}\n")
+}
+
+test "a limit changes nothing for a protected school" {
+  row = "Mulga,300000,12,0,0,small"
+  max_grant = each("20000", "24000", "24850", "30000")
+  expect explain(row, cap_cents: 1, max_grant) == explain(row, cap_cents: 1)
 }
 
 test "a name can't forge a line, or control the terminal" {

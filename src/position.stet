@@ -85,6 +85,18 @@ pub spec fn Position.due_under(self, cap: Ratio) -> Int {
 
 pub spec fn Position.due_uncapped(self) -> Int { max(@floor.value(), @target()) }
 
+// What the school would get if it had no limit, under the cap if there is one.
+pub spec fn Position.due_without_limit(self, cap: Ratio?) -> Int {
+  rounded = @entitlement.value().nearest()
+  common = cap else return max(@floor.value(), rounded)
+  max(@floor.value(), min(rounded, @moved_by(common).nearest()))
+}
+
+// Says that a school that's paid this gets exactly its limit, and would have got more without it.
+pub spec fn Position.is_held_to_limit(self, paid: Int, cap: Ratio?) -> Bool {
+  @grant_limit is some(most) and paid == most.value() and paid < @due_without_limit(cap)
+}
+
 // Says that two schools have the same figures, however those are written.
 pub spec fn Position.is_like(self, other: Position) -> Bool {
   @kind == other.kind
@@ -112,6 +124,17 @@ pub fn Position.uncapped_grant(self) -> Integer {
   claim result.value() == @due_uncapped()
 
   larger(@floor, @limited_entitlement())
+}
+
+pub fn Position.is_limited(self, grant: Integer, cap: Fraction?) -> Bool {
+  proved require @floor.value() <= grant.value()
+  claim result == @is_held_to_limit(grant.value(), cap?.value())
+
+  most = @grant_limit else return false
+  if grant.compare(most) != 0 or grant.compare(@rounded_entitlement) >= 0 { return false }
+
+  common = cap else return true
+  grant.compare(@capped_amount(common).nearest()) < 0
 }
 
 fn Position.limited_entitlement(self) -> read Integer {
