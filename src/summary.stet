@@ -2,7 +2,7 @@
 
 import unicode
 import ./allocation { Allocation, Cap, Shortfall, Terms, sum }
-import ./numerals { dollars_from_cents, exact_dollars, whole_dollars }
+import ./numerals { dollars, dollars_from_cents, exact_dollars, whole_dollars }
 import ./position { Position }
 import ./transfers { Transfers }
 
@@ -15,9 +15,10 @@ const grant_rule = """
 pub fn of_allocation(outcome: Allocation, positions: [Position], terms: Terms) -> Text {
   proved require outcome.follows_its_cap(positions)
   claim before describe_transfers(moved) {
-    last transfers.between(grants, counted) returned totals
+    last transfers.between(grants, counted, cap) returned totals
       and grants == outcome.grants
       and counted == positions
+      and cap?.value() == outcome.cap?.published.value()
       and moved == totals
   }
 
@@ -32,8 +33,9 @@ pub fn of_allocation(outcome: Allocation, positions: [Position], terms: Terms) -
     ["  unspent", dollars_from_cents(outcome.reserve_cents.sub(terms.set_aside_cents))],
   ])
 
-  moved = describe_transfers(transfers.between(outcome.grants, positions))
-  [accounts, describe_cap(outcome.cap), moved, grant_rule].join("\n")
+  per_student = outcome.cap?.published.per_student()
+  moved = describe_transfers(transfers.between(outcome.grants, positions, per_student))
+  [accounts, describe_cap(outcome.cap, terms), moved, describe_rule(terms)].join("\n")
 }
 
 pub fn of_shortfall(shortfall: Shortfall, positions: [Position], terms: Terms) -> Text {
@@ -48,7 +50,16 @@ pub fn of_shortfall(shortfall: Shortfall, positions: [Position], terms: Terms) -
   "The protected floors are unaffordable, so no grants are made.\n\n{accounts}"
 }
 
-fn describe_cap(cap: Cap?) -> Text {
+fn describe_rule(terms: Terms) -> Text {
+  max_grant = terms.max_grant_per_student else return grant_rule
+  "{grant_rule}A limited school gets {dollars(max_grant)} per student instead, rounded down.\n"
+}
+
+fn describe_cap(cap: Cap?, terms: Terms) -> Text {
+  if cap is none and terms.max_grant_per_student is not none {
+    return "Cap on gains: none is needed\n"
+  }
+
   chosen =
     cap else return "Cap on gains: none, as the budget pays for every entitlement and floor\n"
 
@@ -64,13 +75,18 @@ fn describe_cap(cap: Cap?) -> Text {
 }
 
 fn describe_transfers(moved: Transfers) -> Text {
-  Transfers { protected, above, capped, below, at_entitlement, new, closed } = moved
+  Transfers { protected, above, capped, below, limited, held_back, at_entitlement, new, closed } =
+    moved
   var rows: List<List<Text>> = [
     ["Protected", protected.with_commas(), "{whole_dollars(above)} above entitlement"],
     ["Capped", capped.with_commas(), "{whole_dollars(below)} below entitlement"],
-    ["At entitlement", at_entitlement.with_commas()],
   ]
 
+  if limited > 0 {
+    rows.push(["Limited", limited.with_commas(), "{whole_dollars(held_back)} below entitlement"])
+  }
+
+  rows.push(["At entitlement", at_entitlement.with_commas()])
   if new > 0 { rows.push(["New", new.with_commas()]) }
   if closed > 0 { rows.push(["Closed", closed.with_commas()]) }
   unicode.format_table(rows, [:left, :right, :right])

@@ -1,15 +1,20 @@
-// What the protection costs, and what the cap saves.
+// What the protection costs, and what the cap and the limits save.
 
 import big { Integer }
+import ./fraction { Fraction }
 import ./position { Position }
+import ./ratio { Ratio }
 
 // How many schools get more than their entitlement, less, or just that, and the dollars above and
-// below. Each entitlement is taken to the nearest dollar. New and closed schools are counted apart.
+// below. Each entitlement is taken to the nearest dollar. Limited, new and closed schools are
+// counted apart.
 pub data Transfers {
   protected: Size,
   above: Integer,
   capped: Size,
   below: Integer,
+  limited: Size,
+  held_back: Integer,
   at_entitlement: Size,
   new: Size,
   closed: Size,
@@ -23,29 +28,50 @@ spec fn excesses(grants: [Integer], positions: [Position]) -> [Int] {
     .map(at => grants[at].value() - positions[at].entitlement.value().nearest())
 }
 
-pub fn between(grants: [Integer], positions: [Position]) -> Transfers {
+// How far each limited school's grant is below its entitlement, and none for any other school.
+spec fn limit_cuts(grants: [Integer], positions: [Position], cap: Ratio?) -> [Int?] {
+  require grants.size == positions.size
+
+  range_list(0, grants.size).map(at => if positions[at].is_held_to_limit(grants[at].value(), cap) {
+    some(positions[at].entitlement.value().nearest() - grants[at].value())
+  } else {
+    none
+  })
+}
+
+pub fn between(grants: [Integer], positions: [Position], cap: Fraction? = none) -> Transfers {
   proved require grants.size == positions.size
+  proved require every at, position in positions { position.floor.value() <= grants[at].value() }
   proved require every at, position in positions {
     position.kind is :continuing or grants[at].value() == position.entitlement.value().nearest()
   }
 
   spec all = excesses(grants, positions)
+  spec cuts = limit_cuts(grants, positions, cap?.value())
   claim result.protected == all.count(excess => excess > 0)
-  claim result.capped == all.count(excess => excess < 0)
+  claim result.limited == cuts.count(cut => cut is not none)
+  claim result.capped + result.limited == all.count(excess => excess < 0)
   claim result.new == positions.count(position => position.kind is :new)
   claim result.closed == positions.count(position => position.kind is :closed)
   claim result.at_entitlement + result.new + result.closed == all.count(excess => excess == 0)
   claim result.above.value() == all.sum(excess => max(excess, 0))
-  claim result.below.value() == all.sum(excess => max(-excess, 0))
+  claim result.held_back.value() == cuts.sum(cut => cut else 0)
+  claim result.below.value() + result.held_back.value() == all.sum(excess => max(-excess, 0))
 
   // A reader can reconcile them: each school is counted once, and the dollars above and below are
   // all that separates the grants from the entitlements.
-  claim result.protected + result.capped + result.at_entitlement + result.new + result.closed
+  claim result.protected
+      + result.capped
+      + result.limited
+      + result.at_entitlement
+      + result.new
+      + result.closed
     == positions.size
   claim grants.sum(grant => grant.value())
     == positions.sum(position => position.entitlement.value().nearest())
       + result.above.value()
       - result.below.value()
+      - result.held_back.value()
 
   zero = Integer.from_int(0)
   var moved = Transfers {
@@ -53,6 +79,8 @@ pub fn between(grants: [Integer], positions: [Position]) -> Transfers {
     above: zero,
     capped: 0,
     below: zero,
+    limited: 0,
+    held_back: zero,
     at_entitlement: 0,
     new: 0,
     closed: 0,
@@ -62,22 +90,28 @@ pub fn between(grants: [Integer], positions: [Position]) -> Transfers {
     spec done = all[..at]
 
     invariant moved.protected == done.count(excess => excess > 0)
-    invariant moved.capped == done.count(excess => excess < 0)
+    invariant moved.limited == cuts[..at].count(cut => cut is not none)
+    invariant moved.capped + moved.limited == done.count(excess => excess < 0)
     invariant moved.new == positions[..at].count(position => position.kind is :new)
     invariant moved.closed == positions[..at].count(position => position.kind is :closed)
     invariant moved.at_entitlement + moved.new + moved.closed == done.count(excess => excess == 0)
     invariant moved.above.value() == done.sum(excess => max(excess, 0))
-    invariant moved.below.value() == done.sum(excess => max(-excess, 0))
+    invariant moved.held_back.value() == cuts[..at].sum(cut => cut else 0)
+    invariant moved.below.value() + moved.held_back.value() == done.sum(excess => max(-excess, 0))
     invariant grants[..at].sum(paid => paid.value())
       == positions[..at].sum(position => position.entitlement.value().nearest())
         + moved.above.value()
         - moved.below.value()
+        - moved.held_back.value()
 
     difference = grant.sub(positions[at].rounded_entitlement)
     prove difference.value() == all[at]
     if difference.sign() > 0 {
       moved.protected += 1
       moved.above = moved.above.add(difference)
+    } else if positions[at].is_limited(grant, cap) {
+      moved.limited += 1
+      moved.held_back = moved.held_back.sub(difference)
     } else if difference.sign() < 0 {
       moved.capped += 1
       moved.below = moved.below.sub(difference)
