@@ -20,7 +20,7 @@ pub Fraction is Shown, FromText {
 }
 
 pub type Quantity = Fraction where it.sign() >= 0, "can't be negative"
-pub type Positive = Fraction where it.sign() > 0
+pub type Positive = Fraction where it.sign() > 0, "has to be more than 0"
 
 pub spec fn Fraction.value(self) -> Ratio { Ratio { top: @top.value(), bottom: @bottom.value() } }
 

@@ -4,7 +4,7 @@ import json { Json }
 import unicode
 import ./allocation { Terms }
 import ./formula { Allowance }
-import ./fraction { Fraction, Quantity }
+import ./fraction { Fraction, Positive, Quantity }
 import ./ratio { from_cents }
 
 // Each weight is named after its column in the schools file. The enrollment columns add up to a
@@ -13,13 +13,14 @@ pub data Policy {
   budget: Money,
   reserve: Money = Fraction.from_int(0),
   max_loss_per_student: Quantity,
+  max_grant_per_student: Positive? = none,
   base_per_student: Quantity,
   enrollment_weights: Map<Text, Quantity>,
   loading_weights: Map<Text, Quantity> = Map(),
   allowances: Map<Text, Allowance> = Map(),
 }
 
-pub Policy is Json
+pub Policy is Json { null_is_none = false }
 
 pub type Money = Quantity where is_whole_cents(it), "can't have a fraction of a cent"
 
@@ -83,6 +84,7 @@ pub spec fn Policy.sets(self, terms: Terms) -> Bool {
   from_cents(terms.budget_cents.value()).equals(@budget.value())
     and from_cents(terms.set_aside_cents.value()).equals(@reserve.value())
     and terms.max_loss_per_student == @max_loss_per_student
+    and terms.max_grant_per_student == @max_grant_per_student
     and terms.base_per_student == @base_per_student
 }
 
@@ -93,6 +95,7 @@ pub fn Policy.terms(self) -> Terms {
     budget_cents: in_cents(@budget).nearest(),
     set_aside_cents: in_cents(@reserve).nearest(),
     max_loss_per_student: @max_loss_per_student,
+    max_grant_per_student: @max_grant_per_student,
     base_per_student: @base_per_student,
   }
 }

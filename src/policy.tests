@@ -51,6 +51,32 @@ test "wherever a number is needed, any other value is told to be one" {
   }
 }
 
+test "the limit for each student is optional, and is read exactly" {
+  expect read(policy_text).terms().max_grant_per_student is none
+
+  written = each("0.001", `"0.001"`)
+  policy =
+    read(policy_text.replace(`"reserve"`, "\"max_grant_per_student\": {written}, \"reserve\""))
+  expect policy.terms().max_grant_per_student?.equals(number("0.001")) == true
+}
+
+test "the limit for each student has to be a plain number that's more than 0" {
+  for (values, reason) in [
+    (["0", "0.00", "-0", "-20000"], "has to be more than 0"),
+    (["2e4", `"$20,000"`, `""`, "true"], "must be a plain number, such as 1234.5"),
+  ] {
+    for value in values {
+      expect limit_refusal(value) == "\"max_grant_per_student\": {reason}"
+    }
+  }
+
+  expect limit_refusal("null") == `"max_grant_per_student": is null`
+}
+
+fn limit_refusal(value: Str) -> Text {
+  refusal(`"reserve"`, "\"max_grant_per_student\": {value}, \"reserve\"")
+}
+
 test "where an object is needed, a number isn't asked for" {
   value = each("true", "[1]", "1")
   expect refusal(`{"low_ses": 0.3}`, value) == `"loading_weights": must be an object`
