@@ -15,7 +15,7 @@ from decimal import Decimal
 from fractions import Fraction
 
 POLICY = """{
-  "budget": %s, "reserve": 25000.75, "max_loss_per_student": 137.55, "base_per_student": 13557.13,
+  %s"budget": %s, "reserve": 25000.75, "max_loss_per_student": 137.55, "base_per_student": 13557.13,
   "enrollment_weights": {"primary": 1, "secondary": 1.2567},
   "loading_weights": {"low_ses": 0.375},
   "allowances": {
@@ -35,6 +35,8 @@ REASONS = {
     "entitled": ("at entitlement", "the entitlement, to the nearest dollar"),
     "capped": ("capped", "the capped amount, to the nearest dollar"),
     "cut to floor": ("capped", "the floor, which is above the capped amount"),
+    "limited": ("limited", "the limit"),
+    "over limit": ("capped", "the floor, which is above the limit"),
     "new": ("new", "the entitlement, to the nearest dollar"),
     "closed": ("closed", "as the school has closed"),
 }
@@ -61,7 +63,7 @@ def signed(change):
 
 
 class School:
-    def __init__(self, rng, has_two_years):
+    def __init__(self, rng, has_two_years, max_grant):
         self.kind = "continuing"
         if has_two_years:
             [self.kind] = rng.choices(["continuing", "new", "closed"], [8, 1, 1])
@@ -99,6 +101,8 @@ class School:
         self.last_year = Fraction(round(usual * rng.randint(88, 106)), 100)
 
         self.find_floor()
+        self.max_grant = max_grant
+        self.limit = math.floor(max_grant * self.students) if max_grant else math.inf
         figures = (self.last_year, self.earlier_students, primary, secondary, Fraction(low_ses))
         self.figures = (*figures, allowance)
         self.row = ",".join(written(n) for n in figures if n is not None) + "," + allowance
@@ -131,16 +135,22 @@ class School:
         twin.row = ",".join([*longer, allowance])
         return twin
 
-    def grant(self, cap):
+    def grant_without_limit(self, cap):
         amount = self.entitlement
         if cap is not None and self.kind == "continuing":
             amount = min(amount, self.baseline + cap * self.students)
         return max(self.floor, nearest(amount))
 
+    def grant(self, cap):
+        usual = self.grant_without_limit(cap)
+        return max(self.limit, self.floor) if usual > self.limit else usual
+
     def reason(self, cap):
         if self.kind != "continuing":
             return self.kind
         grant, entitlement = self.grant(cap), nearest(self.entitlement)
+        if grant >= self.limit and grant < self.grant_without_limit(cap):
+            return "limited" if grant == self.limit else "over limit"
         if grant >= entitlement:
             return "protected" if grant > entitlement else "entitled"
         is_capped_amount = grant == nearest(self.baseline + cap * self.students)
@@ -210,6 +220,12 @@ class School:
         if cap is not None and self.kind == "continuing":
             amount = self.baseline + self.students * cap
             yield "Capped amount # + # × # = #", self.baseline, self.students, cap, amount
+        if reason == "limited":
+            working = (self.students, self.max_grant, self.students * self.max_grant)
+            if working[-1] == self.limit:
+                yield "Limit # × # = #", *working
+            else:
+                yield "Limit # × # = #, lowered to #", *working, self.limit
         yield f"Grant #, {words}", grant
 
         change = grant - self.last_year
@@ -245,7 +261,9 @@ def check(paragraph, expected):
 
 def run(schools, budget):
     with open("policy.json", "w") as file:
-        file.write(POLICY % written(budget))
+        max_grant = schools[0].max_grant
+        field = f'"max_grant_per_student": {written(max_grant)}, ' if max_grant else ""
+        file.write(POLICY % (field, written(budget)))
     with open("schools.csv", "w") as file:
         optional = "" if schools[0].earlier_students is None else "last_year_students,"
         file.write(f"school,last_year_grant,{optional}primary,secondary,low_ses,allowance\n")
@@ -305,9 +323,10 @@ def audit(schools, budget):
             assert grant >= school.baseline - MAX_LOSS * school.students
         else:
             assert grant == (nearest(school.entitlement) if school.kind == "new" else 0)
+        assert grant <= school.limit or grant == school.floor
         assert by_figures.setdefault(school.figures, grant) == grant
 
-    [accounts, _, transfers, _] = summary
+    [accounts, _, transfers, rule] = summary
     check(accounts, [
         ("Budget #", budget),
         (f"Grants to {counted} #", len(schools), sum(grants)),
@@ -316,24 +335,38 @@ def audit(schools, budget):
         ("unspent #", spendable - sum(grants)),
     ])
 
-    excesses = [grant - nearest(school.entitlement) for school, grant in zip(schools, grants)]
+    cap_texts = found(r"Cap on gains: (\S+) per student")
+    cap = number(cap_texts[0]) if cap_texts else None
+    excesses, held_back = [], []
+    for school, grant in zip(schools, grants):
+        if grant == school.limit < school.grant_without_limit(cap):
+            held_back.append(nearest(school.entitlement) - grant)
+        else:
+            excesses.append(grant - nearest(school.entitlement))
+
+    limited = ("Limited # # below entitlement", len(held_back), sum(held_back))
     above, below = [e for e in excesses if e > 0], [-e for e in excesses if e < 0]
     new, closed = (sum(school.kind == kind for school in schools) for kind in ("new", "closed"))
     check(transfers, [
         ("Protected # # above entitlement", len(above), sum(above)),
         ("Capped # # below entitlement", len(below), sum(below)),
+        *([limited] if held_back else []),
         ("At entitlement #", excesses.count(0) - new - closed),
         *(row for row in [("New #", new), ("Closed #", closed)] if row[1] > 0),
     ])
 
-    cap_texts = found(r"Cap on gains: (\S+) per student")
-    cap = number(cap_texts[0]) if cap_texts else None
+    max_grant = schools[0].max_grant
+    third_line = ("A limited school gets # per student instead, rounded down.", max_grant)
+    check("\n".join(rule.splitlines()[2:]), [third_line] if max_grant else [])
+
     assert bool(found("The cap is below zero.*")) == (cap is not None and cap < 0)
     for at, school in enumerate(schools):
         check(sections[at], school.lines_of_grant(at, cap))
 
     if cost(None) <= spendable:
-        assert found("Cap on gains: none.*") and grants == [s.grant(None) for s in schools]
+        why = " is needed" if max_grant else ", as the budget pays for every entitlement and floor"
+        assert found("Cap on gains: none(.*)") == [why]
+        assert grants == [school.grant(None) for school in schools]
         return
 
     [cap_text] = cap_texts
@@ -350,9 +383,9 @@ def audit(schools, budget):
             assert cost(Fraction(shorter, scale)) != sum(grants)
 
 
-def audit_budgets(count, seed, has_two_years):
+def audit_budgets(count, seed, has_two_years, max_grant):
     rng = random.Random(seed)
-    schools = [School(rng, has_two_years) for _ in range(count)]
+    schools = [School(rng, has_two_years, max_grant) for _ in range(count)]
     schools += [school.twin() for school in rng.choices(schools, k=count // 4)]
     least = sum(school.floor for school in schools) + SET_ASIDE
     most = sum(school.grant(None) for school in schools) + SET_ASIDE
@@ -362,12 +395,14 @@ def audit_budgets(count, seed, has_two_years):
         audit(schools, budget)
 
 
-def audit_files(has_two_years):
+def audit_files(has_two_years, max_grant=None):
     for small_seed in range(40):
-        audit_budgets(1 + small_seed % 10, small_seed, has_two_years)
-    audit_budgets(8000, 0, has_two_years)
+        audit_budgets(1 + small_seed % 10, small_seed, has_two_years, max_grant)
+    audit_budgets(8000, 0, has_two_years, max_grant)
     unseen = set(REASONS) - reasons_seen
-    assert unseen == (set() if has_two_years else {"new", "closed"}), unseen
+    impossible = set() if has_two_years else {"new", "closed"}
+    impossible |= set() if max_grant else {"limited", "over limit"}
+    assert unseen == impossible, unseen
 
 
 if __name__ == "__main__":
