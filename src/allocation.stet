@@ -109,6 +109,11 @@ pub fn allocate(positions: [Position], terms: Terms) -> Allocation {
     chosen.published.is_highest(positions, result.total())
   }
 
+  // If there's no cap, what the limits hold back is in the reserve because no cap could spend it.
+  claim if succeeds and result.cap is none {
+    every other: Fraction { cost_under(positions, other.value()) <= result.total() }
+  }
+
   // While a cap holds schools back, less than a dollar for each school is left unspent.
   claim if succeeds and result.cap is not none {
     spendable - 100 * result.total() < 100 * positions.size
@@ -120,6 +125,20 @@ pub fn allocate(positions: [Position], terms: Terms) -> Allocation {
       position.moved_by(terms.max_loss_per_student.value().negated())
           .is_at_most(whole(result.grants[at].value()))
         and result.grants[at].value() >= 0
+    }
+  }
+
+  // A school that would get more than its limit gets the limit, or its floor if that's more. Any
+  // other gets what it would have, under the same cap.
+  claim if succeeds {
+    every at, position in positions {
+      usual = position.due_without_limit(result.cap?.published.value())
+      result.grants[at].value()
+        == if position.grant_limit is some(most) and usual > most.value() {
+          max(most.value(), position.floor.value())
+        } else {
+          usual
+        }
     }
   }
 
@@ -288,7 +307,7 @@ proof fn one_rule_pays_likes_alike(allocation: Allocation, positions: [Position]
       if first.is_like(second) { allocation.grants[a].value() == allocation.grants[b].value() }
     }
   } by {
-    first.likes_are_paid_alike(second, worst, common)
+    first.likes_are_paid_alike(second, worst, terms.max_grant_per_student, common)
   }
 }
 

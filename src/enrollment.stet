@@ -182,7 +182,8 @@ proof fn likes_cost_alike(first: [Position], second: [Position], terms: Terms, c
   claim cost_uncapped(first) == cost_uncapped(second)
 
   if first.last() is some(a) and second.last() is some(b) {
-    a.likes_are_paid_alike(b, terms.max_loss_per_student.value().negated(), common)
+    worst = terms.max_loss_per_student.value().negated()
+    a.likes_are_paid_alike(b, worst, terms.max_grant_per_student, common)
     likes_cost_alike(first[..first.size - 1], second[..second.size - 1], terms, common)
   }
 }

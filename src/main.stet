@@ -88,6 +88,19 @@ fn report_on(roll: [School], rules: Policy) -> Report {
     }
   }
 
+  // No school gets more than the policy's maximum for each student, unless it's on its floor.
+  claim before summary.of_allocation(outcome, positions, _) {
+    if rules.max_grant_per_student is some(max_grant) {
+      outcome.grants.size == roll.size
+        and positions.size == roll.size
+        and every at, school in roll {
+          whole(outcome.grants[at].value())
+              .is_at_most(max_grant.value().times(school.students.value()))
+            or outcome.grants[at].value() == positions[at].floor.value()
+        }
+    }
+  }
+
   // Whatever the cap, a new school gets its entitlement to the nearest dollar, and a closed one
   // gets nothing.
   claim before summary.of_allocation(outcome, _, _) {

@@ -212,20 +212,33 @@ proof fn Position.move_keeps_order(self, a: Ratio, b: Ratio) {
   ratio.adding_keeps_order(@baseline.value(), a.times(students), b.times(students))
 }
 
-pub proof fn Position.likes_are_paid_alike(self, other: Position, worst: Ratio, cap: Ratio) {
+pub proof fn Position.likes_are_paid_alike(
+  self,
+  other: Position,
+  worst: Ratio,
+  max_grant: Positive?,
+  cap: Ratio,
+) {
   require @after_max_loss.value() == @moved_by(worst)
   require other.after_max_loss.value() == other.moved_by(worst)
+  require @has_limit_from(max_grant), other.has_limit_from(max_grant)
   claim if @is_like(other) {
     @due_under(cap) == other.due_under(cap) and @due_uncapped() == other.due_uncapped()
   }
 
-  // Their floors, capped amounts and entitlements are equal, so they round to the same dollars.
+  // Their floors, capped amounts, entitlements and limits are equal, so they round to the same
+  // dollars.
   if @is_like(other) {
     @likes_move_alike(other, worst)
     @likes_move_alike(other, cap)
     ratio.equals_round_alike(@moved_by(worst), other.moved_by(worst))
     ratio.equals_round_alike(@moved_by(cap), other.moved_by(cap))
     ratio.equals_round_alike(@entitlement.value(), other.entitlement.value())
+    if max_grant is some(amount) {
+      (per_student, mine, theirs) = (amount.value(), @students.value(), other.students.value())
+      ratio.equal_products(per_student, per_student, mine, theirs)
+      ratio.equals_round_down_alike(per_student.times(mine), per_student.times(theirs))
+    }
   }
 }
 

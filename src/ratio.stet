@@ -155,3 +155,11 @@ pub proof fn equals_round_alike(a: Ratio, b: Ratio) {
   nearest_keeps_order(b, a)
   ceiling_keeps_order(b, a)
 }
+
+pub proof fn equals_round_down_alike(a: Ratio, b: Ratio) {
+  require a.equals(b)
+  claim a.rounded_down() == b.rounded_down()
+
+  order_is_transitive(whole(a.rounded_down()), a, b)
+  order_is_transitive(whole(b.rounded_down()), b, a)
+}

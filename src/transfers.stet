@@ -28,14 +28,14 @@ spec fn excesses(grants: [Integer], positions: [Position]) -> [Int] {
     .map(at => grants[at].value() - positions[at].entitlement.value().nearest())
 }
 
-// How far each limited school's grant is below its entitlement, and none for any other school.
-spec fn limit_cuts(grants: [Integer], positions: [Position], cap: Ratio?) -> [Int?] {
+// Like `excesses`, but 0 for any school that isn't limited.
+spec fn limited_excesses(grants: [Integer], positions: [Position], cap: Ratio?) -> [Int] {
   require grants.size == positions.size
 
   range_list(0, grants.size).map(at => if positions[at].is_held_to_limit(grants[at].value(), cap) {
-    some(positions[at].entitlement.value().nearest() - grants[at].value())
+    grants[at].value() - positions[at].entitlement.value().nearest()
   } else {
-    none
+    0
   })
 }
 
@@ -47,15 +47,15 @@ pub fn between(grants: [Integer], positions: [Position], cap: Fraction? = none) 
   }
 
   spec all = excesses(grants, positions)
-  spec cuts = limit_cuts(grants, positions, cap?.value())
+  spec limited = limited_excesses(grants, positions, cap?.value())
   claim result.protected == all.count(excess => excess > 0)
-  claim result.limited == cuts.count(cut => cut is not none)
+  claim result.limited == limited.count(excess => excess < 0)
   claim result.capped + result.limited == all.count(excess => excess < 0)
   claim result.new == positions.count(position => position.kind is :new)
   claim result.closed == positions.count(position => position.kind is :closed)
   claim result.at_entitlement + result.new + result.closed == all.count(excess => excess == 0)
   claim result.above.value() == all.sum(excess => max(excess, 0))
-  claim result.held_back.value() == cuts.sum(cut => cut else 0)
+  claim result.held_back.value() == limited.sum(excess => -excess)
   claim result.below.value() + result.held_back.value() == all.sum(excess => max(-excess, 0))
 
   // A reader can reconcile them: each school is counted once, and the dollars above and below are
@@ -90,13 +90,13 @@ pub fn between(grants: [Integer], positions: [Position], cap: Fraction? = none) 
     spec done = all[..at]
 
     invariant moved.protected == done.count(excess => excess > 0)
-    invariant moved.limited == cuts[..at].count(cut => cut is not none)
+    invariant moved.limited == limited[..at].count(excess => excess < 0)
     invariant moved.capped + moved.limited == done.count(excess => excess < 0)
     invariant moved.new == positions[..at].count(position => position.kind is :new)
     invariant moved.closed == positions[..at].count(position => position.kind is :closed)
     invariant moved.at_entitlement + moved.new + moved.closed == done.count(excess => excess == 0)
     invariant moved.above.value() == done.sum(excess => max(excess, 0))
-    invariant moved.held_back.value() == cuts[..at].sum(cut => cut else 0)
+    invariant moved.held_back.value() == limited[..at].sum(excess => -excess)
     invariant moved.below.value() + moved.held_back.value() == done.sum(excess => max(-excess, 0))
     invariant grants[..at].sum(paid => paid.value())
       == positions[..at].sum(position => position.entitlement.value().nearest())
@@ -106,6 +106,8 @@ pub fn between(grants: [Integer], positions: [Position], cap: Fraction? = none) 
 
     difference = grant.sub(positions[at].rounded_entitlement)
     prove difference.value() == all[at]
+    prove limited[at]
+      == if positions[at].is_held_to_limit(grant.value(), cap?.value()) { all[at] } else { 0 }
     if difference.sign() > 0 {
       moved.protected += 1
       moved.above = moved.above.add(difference)
