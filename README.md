@@ -34,8 +34,8 @@ It exits with 0 if it made the grants, 1 if it reported a shortfall, 2 for bad i
 report couldn't be written. If a pipe's reader stops early, as with `| head`, SIGPIPE ends it quietly,
 which a shell shows as 141.
 
-10,000 schools take about a second, with or without last year's students. Long decimals are slower:
-with 26 columns of counts that have 15 decimals each, they take about four times as long.
+10,000 schools take about a second, with or without last year's students or a limit. Long decimals
+are slower: with 26 columns of counts that have 15 decimals each, they take about four times as long.
 
 ## The inputs
 
@@ -48,6 +48,7 @@ The policy is JSON, as in [examples/policy.json](examples/policy.json):
 | `budget` | The dollars to share out, including the reserve |
 | `reserve` | Dollars to set aside (optional) |
 | `max_loss_per_student` | The most that a school may lose for each student |
+| `max_grant_per_student` | A [limit](#limiting-grants-per-student) on a school's grant for each student, which has to be more than 0 (optional) |
 | `base_per_student` | The dollars that a weight of 1 is worth |
 | `enrollment_weights` | A weight for each kind of enrollment. These add up to a school's students |
 | `loading_weights` | An extra weight for each group among those students (optional) |
@@ -81,8 +82,9 @@ taken for a school,** so remove it first.
     baseline       last year's grant, adjusted for enrollment if the file has last_year_students
     floor          baseline - maximum loss × students, rounded up, and at least $0
     capped amount  baseline + cap × students
-    grant          the lesser of the entitlement and the capped amount, to the nearest dollar
-                   (a half goes up), or the floor if that's more
+    limit          maximum grant × students, rounded down, if the policy has max_grant_per_student
+    grant          the least of the entitlement, the capped amount and the limit, to the nearest
+                   dollar (a half goes up), or the floor if that's more
 
 The cap is chosen so that these whole-dollar grants spend as much of the budget as any cap can. A
 narrow range of caps gives the same grants, and the one that's published has the fewest decimals. So
@@ -92,6 +94,30 @@ If several schools would reach their next dollar at the same cap, and the budget
 those few dollars join the reserve. So does any surplus when no cap is needed.
 
 [NOTES.md](NOTES.md) has the rules that settle what the specification left open.
+
+## Limiting grants per student
+
+An allowance can take a tiny school's grant very high for each student. To hold that down without
+trimming the allowance for every school, add a field such as `"max_grant_per_student": 20000.7`.
+
+A school's limit is that amount times this year's students, rounded down to a whole dollar. A school
+that would get more gets the limit instead, and is headed "limited". One that would get exactly its
+limit isn't. Only a limited school has a row for it:
+
+    Limit        12.5 × $20,000.70 = $250,008.75, lowered to $250,008
+    Grant        $250,008, the limit
+
+Entitlements don't change. The cap is solved with the limits in place, so the money that they hold
+back goes to capped schools, or to the reserve if no cap is needed. The summary counts limited
+schools, and their dollars below entitlement, under "Limited" and not "Capped".
+
+**A limit never takes a school below its floor,** so it can't reduce a shortfall, and some schools
+may still get more than the amount for each student. None of these is called limited:
+
+- A school whose floor is above its limit gets its floor. If that's below its entitlement, it's
+  headed and counted as "capped", even when there's no cap. Where it would have got more without the
+  limit, its Grant row says "the floor, which is above the limit".
+- A [new school](#following-enrollment) gets its entitlement, since that's its floor.
 
 ## Following enrollment
 
@@ -119,9 +145,15 @@ year's grant is less than the old one. The report shows the working, and splits 
     Grant          $247,200, the entitlement, to the nearest dollar
     Change         -$49,800: -$49,000 for enrollment, -$800 for the transition
 
+**Beware that the baseline jumps where last year's grant meets the old allowance.** Take a school
+with a $150,000 allowance that grows from 10 students to 12. A grant of $149,999.99 is scaled whole,
+to a baseline of about $180,000. A grant of $150,000 is all allowance, and its baseline stays at
+$150,000. So a cent more last year lowers this school's floor and capped amount by about $30,000, and
+for a school that has shrunk, it can raise them. Check any school whose grant was near its allowance.
+
 **A new school,** such as Acacia Rise, had no students last year. Its floor and its grant are its
-entitlement to the nearest dollar, so no cap touches it, and it counts toward a shortfall. It's
-refused unless its last year's grant is 0, since a mistyped count would strip a school of its
+entitlement to the nearest dollar, so no cap or limit touches it, and it counts toward a shortfall.
+It's refused unless its last year's grant is 0, since a mistyped count would strip a school of its
 protection.
 
 **A closed school,** such as Quandong Siding, has no students this year. It gets $0, even if it names
@@ -157,6 +189,14 @@ The grants:
   and entitlement.
 - Grants are refused just when the floors are unaffordable, and the shortfall is exact.
 
+Limits:
+
+- A school that would get more than its limit gets the limit, or its floor if that's more. Any other
+  gets just what it would without a limit, under the same cap. Without `max_grant_per_student`, no
+  school has a limit.
+- No school gets more than the maximum for each student, unless it gets just its floor.
+- Money that a limit holds back never goes to the reserve while a higher cap could spend it.
+
 Enrollment:
 
 - If a continuing school got exactly what this formula gives for last year's students, and all its
@@ -179,8 +219,9 @@ The report:
 - If there are grants, an explanation is made for each school, once and in order, from its own grant
   and the published cap. Its heading and its Grant row have that grant's digits.
 - The reason that's chosen for a grant is true of it. A school is called protected just if it gets
-  more than its entitlement to the nearest dollar, and capped just if it gets less. It's called new
-  or closed just if it is.
+  more than its entitlement to the nearest dollar. It's called limited just if it gets exactly its
+  limit, and would have got more under the published cap, or with no cap if there's none. It's called
+  capped just if it gets less than its entitlement and isn't limited, and new or closed just if it is.
 - The counts and the totals above and below entitlement are right, and account for the whole
   difference between the grants and the rounded entitlements.
 
@@ -203,10 +244,13 @@ and no grant depends on it.
   reason, the working that's shown, the change and its two parts, and the digits of any amount that
   may have decimals, including the cap and the reserve. So is each school's explanation when there's
   a shortfall.
+- That only a limited school has a Limit row, and that a report says nothing of limits if the policy
+  has none.
 - The command line, opening the files, putting the report together and printing it, and the exit
   codes.
 - The speed.
 
 The tests compare the grants and the cap with a model that pays a dollar at a time. test/audit.py
 works out every figure and reason in the printed report again in Python, for up to 10,000 schools,
-and test/audit_two_years.py does that for files with last year's students.
+test/audit_two_years.py does that for files with last year's students, and test/audit_limits.py for a
+policy with a limit.
