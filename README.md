@@ -164,7 +164,9 @@ the whole report.
 
 ## What's proved
 
-These hold for any policy and schools, up to the amounts that are handed to the report's wording.
+These hold for any policy and schools. The proofs start from the policy's fields and the cells of each
+school's row, and end at the amounts that the report is given to print. What comes before and after is
+[only tested](#whats-only-tested).
 
 Reading:
 
@@ -174,7 +176,10 @@ Reading:
 - A school that had a grant last year is never taken for a new one.
 - In a school's row, every cell that isn't blank is in one of those columns or in `school`, and none
   of those columns comes twice.
-- No school that's read is dropped, and no two have the same name.
+- Once a row has been read as a school, that school isn't dropped. That no school's row is skipped,
+  and that each school keeps its own name and its place in the file, is only tested.
+- No two schools have the same name, ignoring capitals. Names that look alike but differ by an
+  unseen character, or by the spaces inside them, count as different, so both schools are funded.
 
 The grants:
 
@@ -182,25 +187,27 @@ The grants:
   negative. An allowance follows its taper, and stays between nothing and its full amount.
 - The grants and the reserve add up to the policy's budget to the cent, and the policy's reserve
   isn't spent.
-- No continuing school falls below its baseline by more than the maximum for each student, even by
-  rounding, and no grant is negative. Without `last_year_students`, every school is continuing.
+- No continuing school falls below its baseline by more than `max_loss_per_student` for each student,
+  even by rounding, and no grant is negative. Without `last_year_students`, every school is continuing.
 - Schools with the same counts, last year's grant and students, and allowance get the same grant,
   however their figures are written. So do any continuing schools with the same students, baseline
   and entitlement.
-- Grants are refused just when the floors are unaffordable, and the shortfall is exact.
+- There's a shortfall if, and only if, the floors and the policy's reserve come to more than the
+  budget. It's exactly the difference.
 
 Limits:
 
 - A school that would get more than its limit gets the limit, or its floor if that's more. Any other
   gets just what it would without a limit, under the same cap. Without `max_grant_per_student`, no
   school has a limit.
-- No school gets more than the maximum for each student, unless it gets just its floor.
+- No school gets more than `max_grant_per_student` for each student, unless it gets exactly its floor.
+  A floor can be far above the limit, and a new school's floor is its whole entitlement.
 - Money that a limit holds back never goes to the reserve while a higher cap could spend it.
 
 Enrollment:
 
-- If a continuing school got exactly what this formula gives for last year's students, and all its
-  counts have changed in the same proportion, its baseline is exactly its entitlement.
+- If a continuing school got exactly what this formula gives for last year's students, unrounded, and
+  all its counts have changed in the same proportion, its baseline is exactly its entitlement.
 - Whenever grants are made, a new school gets its entitlement to the nearest dollar, and a closed
   school gets nothing.
 - Giving each school the same students last year as this year changes no grant, published cap or
@@ -209,19 +216,24 @@ Enrollment:
 
 The cap:
 
-- There's a cap only if one is needed, and every grant follows from it by the rule above.
-- No cap spends more without overspending, and none with fewer decimals spends the same. Of those
-  with as many decimals that do, the highest is published.
-- While there's a cap, less than a dollar for each school is left unspent.
+- There's a cap only if one is needed, and every grant follows from it by
+  [the rule above](#how-a-grant-is-worked-out).
+- No other cap spends more without overspending, and no cap with fewer decimals gives the same grants.
+  If several equally short caps give them, the highest is published.
+- While there's a cap, less than a dollar for each school is left unspent, beyond the policy's reserve.
 
 The report:
 
-- If there are grants, an explanation is made for each school, once and in order, from its own grant
-  and the published cap. Its heading and its Grant row have that grant's digits.
-- The reason that's chosen for a grant is true of it. A school is called protected just if it gets
-  more than its entitlement to the nearest dollar. It's called limited just if it gets exactly its
-  limit, and would have got more under the published cap, or with no cap if there's none. It's called
-  capped just if it gets less than its entitlement and isn't limited, and new or closed just if it is.
+- If there are grants, one explanation is made for each school, from its own grant and the published
+  cap. Its heading and its Grant row show that grant.
+- The reason that's chosen for a grant is true of it. With each entitlement taken to the nearest
+  dollar, a school is headed:
+  - "protected" if it gets more than its entitlement.
+  - "limited" if it gets exactly its limit, and would have got more without one, under the same cap
+    if there is one.
+  - "capped" if it gets less than its entitlement and isn't limited. That can happen with no cap,
+    when a school's floor is above its limit.
+  - "new" or "closed" if it is, and otherwise "at entitlement".
 - The counts and the totals above and below entitlement are right, and account for the whole
   difference between the grants and the rounded entitlements.
 
@@ -242,8 +254,8 @@ and no grant depends on it.
   accepted or refused, with what message and line.
 - The report's wording and layout: which figure goes beside which label, the sentence for each
   reason, the working that's shown, the change and its two parts, and the digits of any amount that
-  may have decimals, including the cap and the reserve. So is each school's explanation when there's
-  a shortfall.
+  may have decimals, including the cap, the reserve and the shortfall. So is each school's explanation
+  when there's a shortfall.
 - That only a limited school has a Limit row, and that a report says nothing of limits if the policy
   has none.
 - The command line, opening the files, putting the report together and printing it, and the exit
