@@ -64,3 +64,58 @@ examples/schools.csv.
    `last_year_students` too, 13 took 22 s and 26 took 44 s. Short decimals take about 1 s.
 
 The baseline's jump is as README.md describes it, and the owner has already chosen to keep it.
+
+## 2027-01-08, a second look at the same code
+
+No new bug. The one above is still there, and reaches further than names, as shown below.
+
+### What was tried
+
+- The printed working: every figure in each school's rows, for 15,000 random policies, against exact
+  fractions. Amounts ran from under a cent to over 10^18, with up to 20 decimals, zero weights and
+  negative caps. Shuffling the rows and the columns changed nothing but the order of the schools.
+- A refusal's line number, in 4,000 files that mixed eight kinds of mistake with margins, CR LF, byte
+  order marks and cells of several lines. The 24 given cases pass too.
+- About 100 odd JSON numbers, escapes and shapes, and CSV cells. Odd command lines, a closed output, a
+  file size limit, and a reader that waits 40 s.
+- Speed, for 10,000 schools: copies of just 7 (0.3 s), a million blank rows (0.3 s), 16,384 columns
+  that were nearly all blank (1.2 s), and 86 weights (5 s).
+
+### More of the bug above
+
+A zero-width space or a byte order mark isn't dropped from around a column's name or a number either.
+These files are refused, so no money moves, but the message gives no cause that a user can see.
+
+    { printf '\n\357\273\277'; cat examples/schools.csv; } > blank-first.csv
+    tmp/main examples/policy.json blank-first.csv
+
+- Right answer: the example's usual report, which the file gets without its blank first line. By
+  NOTES.md's rule 8, adding a blank row never changes the report.
+- What it did: exit 2, with `line 2: the column "school" is missing`. A blank column before the mark
+  is refused too, and so is `297000` with a zero-width space after it, as not a plain number.
+
+### For the owner to decide
+
+Each of these was run. The first four change one school in examples/two-years, and exit with 0 and no
+warning, except for the shortfall in the first.
+
+1. **A renamed or merged school loses its protection, or escapes the cap,** if it's entered as one
+   closed row and one new one. Coolabah High then gets $9,182,700, and not its floor of $9,547,383.
+   Doing that to Wattle East turns the report into a shortfall of $291,755. README.md doesn't say to
+   keep such a school in one row.
+2. **Growing can lower a small school's floor and its grant.** Give Mulga Creek $155,000 for 15 students
+   last year. With 15 this year, it gets $156,910. With 30, it gets $155,959 of its $437,305, and its
+   report shows a loss "for enrollment". The baseline treats $150,000 of last year's grant as this
+   policy's allowance, even if the old formula had none, and that part tapers as the school grows.
+   This follows the owner's formula, but is a different effect from the jump that README.md describes.
+3. **An `allowance` cell that's left empty by mistake lowers the floor too.** Mulga Creek gets $196,800
+   and not $247,200, and is headed "protected".
+4. **A last year's grant of 0 is accepted for a school that had students last year,** though the
+   opposite mistake is refused. Banksia's floor is then $0, it gets $911,444 and not $1,459,746, and
+   the cap rises from $23.647 to $6,076.29.
+5. **"Total" with an unseen direction mark (U+200E) after it is taken for a school.** Added to
+   examples/schools.csv, such a row gives a false shortfall of $21,430,500.
+6. **A line break in a name is allowed, but prints as a replacement character,** as in "Mulga�Creek".
+7. **A space outside a cell's quotes is refused as a misplaced quote,** as in `"Mulga, Creek" ,297000`,
+   though NOTES.md says that spaces around a cell are dropped. Lines that end in CR alone are refused
+   too. Both messages give the line.
