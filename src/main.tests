@@ -131,6 +131,28 @@ test "a total below the schools is refused, and makes no shortfall" with scenari
   })
 }
 
+test "an unseen character doesn't hide a repeated school, or a total" with scenarios {
+  (row, message) = each(
+    ("Mulga Creek\u{200b},297000,12,0,9,8,small_primary", `"Mulga Creek" is already on line 5`),
+    (
+      "Total\u{200e},22197000,1054.4,990.6,524,108,",
+      `the row "Total" looks like a total, not a school`,
+    ),
+  )
+
+  with_tool(() => {
+    expect run_on(example_policy, "{example_schools}{row}\n")
+      == refused("schools.csv: line 8: {message}")
+  })
+}
+
+test "a blank line may come before the byte order mark" with scenarios {
+  with_tool(() => {
+    expect run_on(example_policy, "\n\u{feff}{example_schools}")
+      == run_on(example_policy, example_schools)
+  })
+}
+
 test "the example gets its usual report with a blank margin" with scenarios {
   with_margin = each(example_schools.replace("\n", ",\n"), ",,,,,,\n{example_schools}")
   with_tool(() => {
