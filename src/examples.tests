@@ -1,5 +1,7 @@
 // Short ways for the tests to make values.
 
+import sim
+import unicode
 import ./formula { Allowance, School }
 import ./fraction { Fraction }
 import ./numerals
@@ -33,6 +35,28 @@ pub fn position(students: Str, last_year: Str, entitlement: Str, max_loss: Str =
 // A school of 10 students, whose floor is $100 less than last year's grant.
 pub fn with_limit(max_grant: Str, last_year: Str, entitlement: Str) -> Position {
   Position(school("10", last_year), number(entitlement), number("10"), number(max_grant))
+}
+
+// Returns the characters that have a Unicode property, with a list for each run of them.
+fn runs_of(property: Str) -> List<List<Text>> {
+  ends = unicode.property_ranges(property) else panic("that's a property")
+  ends.chunks(2).map(run => List.filled_by(run[1] - run[0] + 1, at => {
+    character = Char.of(u32(run[0] + at)) else panic("that's a character")
+    "{character}"
+  }))
+}
+
+pub const unseen_runs = runs_of("Default_Ignorable_Code_Point")
+pub const space_runs = runs_of("White_Space")
+
+// Draws the run first, since most unseen characters are in one long run that's hardly used.
+pub fn any_of(runs: [List<Text>]) -> Text { sim.one_of(runs[Sim.below(runs.size)]) }
+
+// Draws up to three spaces or unseen characters.
+pub fn any_padding() -> Text {
+  List
+    .filled_by(Sim.below(4), _ => any_of(if Sim.below(2) == 0 { unseen_runs } else { space_runs }))
+    .join("")
 }
 
 pub const policy_text = """

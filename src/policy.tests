@@ -1,4 +1,4 @@
-import ./examples { number, policy_text }
+import ./examples { any_of, number, policy_text, unseen_runs }
 
 // Returns why the example is refused once `from` is changed to `to`.
 fn refusal(from: Str, to: Str) -> Text {
@@ -105,6 +105,14 @@ test "a name with a space at either end is refused, since no cell could match it
   expect refusal("small", "small ") == `the allowance "small " has a space at one end`
   expect refusal("small", " ") == "an allowance needs a name"
   expect refusal("low_ses", " low_ses") == `the weight " low_ses" has a space at one end`
+}
+
+test "so is a name with an unseen character at either end" (is_first: Bool) {
+  (what, name) = each(("allowance", "small"), ("weight", "secondary"), ("weight", "low_ses"))
+  mark = any_of(unseen_runs)
+  marked = if is_first { "{mark}{name}" } else { "{name}{mark}" }
+  expect refusal(name, marked) == "the {what} \"{marked}\" has an unseen character at one end"
+  expect refusal(name, " {mark}").ends_with("{what} needs a name")
 }
 
 test "broken JSON is refused with its place" {

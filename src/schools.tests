@@ -1,5 +1,5 @@
 import sim
-import ./examples { number, policy_text }
+import ./examples { any_padding, number, policy_text, unseen_runs }
 
 const header = "school,last_year_grant,primary,secondary,low_ses,allowance\n"
 
@@ -56,10 +56,11 @@ test "if the policy has no allowances, their column may be there but has to be e
   expect read(header + "A,1,1,1,1,small", rules) fails BadSchools { line: 2, .. }
 }
 
-// Tries the word and an empty name, each with and without a space on either side.
+// Tries the word and an empty name, each with and without a space or an unseen character on either
+// side.
 fn each_spelling(word: Str) -> Text {
-  before = each("", " ", "\u{a0}")
-  after = each("", " ", "\u{3000}")
+  before = each("", " ", "\u{a0}", "\u{200e}")
+  after = each("", " ", "\u{3000}", "\u{200b}")
   "{before}{each("", word)}{after}"
 }
 
@@ -237,7 +238,7 @@ test "only the whole of the last word makes a total" {
   expect why_refused("{header}{school},1,1,1,1,\n{total},1,1,1,1,\n") == as_total(3, total)
 }
 
-const blanks: List<Text> = ["", " ", "  ", "\t", "\u{a0}", "\u{200b}", `""`]
+const blanks: List<Text> = ["", " ", "  ", "\t", "\u{a0}", "\u{200b}", "\u{200e}", "\u{ad} ", `""`]
 
 const plain_sheet: List<Text> = [
   "school,last_year_grant,primary,secondary,low_ses,allowance",
@@ -313,6 +314,52 @@ test "a cell under a blank name is refused with its own line" (columns: Few, row
         == "{line_of(text, "99")}: \"99\" is in column {column + 1}, but that column has no name"
     }
   }
+}
+
+// These sheets have a blank row and a blank column, and only the first is accepted.
+fn each_sheet() -> Text {
+  last_row = each(
+    "B,5,6,7,8,9,,",
+    "a,5,6,7,8,9,,",
+    "Total,5,6,7,8,9,,",
+    ",5,6,7,8,9,,",
+    "B,,6,7,8,9,,",
+    "B,5,6,7,8,9,tiny,",
+    "B,5,6,7,8,9,,10",
+  )
+
+  "{two_year_header.trim()},\n,,\nA,1,2,3,4,5,small,\n{last_row}"
+}
+
+// Returns the schools, or the refusal without its line, which a line break in a cell would move.
+fn outcome(text: Str) -> (List<School>, Text) {
+  (read_example(text), "") catch BadSchools(bad) { ([], bad.message) }
+}
+
+test "spaces and unseen characters around the text of any cells change nothing" (_seed: Int) {
+  plain = each_sheet()
+  padded = plain.lines()
+    .map(line => line.split(',').map(text => "\"{any_padding()}{text}{any_padding()}\"").join(","))
+  expect outcome(padded.join("\n")) == outcome(plain)
+}
+
+test "every unseen character is dropped from both ends of every cell" {
+  rules = policy.read(policy_text)
+  plain = "{two_year_header},,\nA,1,2,3,4,5,small\nB,5,6,7,8,9,"
+  intended = read(plain, rules)
+  for run in unseen_runs {
+    for mark in run {
+      marked = plain.replace(",", "{mark},{mark}").replace("\n", "{mark}\n{mark}")
+      expect read("{mark}{marked}{mark}", rules) == intended
+    }
+  }
+}
+
+test "a space or an unseen character outside a cell's quotes is refused" {
+  mark = each(" ", "\u{200b}", "\u{200e}", "\u{feff}")
+  expect why_refused("{header}{mark}\"A\",1,1,1,1,") == "2: an unquoted cell contains a quote"
+  expect why_refused("{header}\"A\"{mark},1,1,1,1,")
+    == "2: {csv.ErrorKind.text_after_quote.message()}"
 }
 
 test "a file that's all blank has no header" {
