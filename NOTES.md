@@ -23,6 +23,7 @@
 14. A school that's called limited gets exactly its limit, and would have got more under the published cap, or with no cap if there's none.
 15. Money that a limit holds back never goes to the reserve while a higher cap could spend it.
 16. A policy without `max_grant_per_student` limits no school, and its report says nothing of limits.
+17. Unseen characters around a cell's text never change a report, or get a repeated school or a total funded.
 
 ## Other rules
 
@@ -46,9 +47,9 @@
 - The budget and the reserve may have cents, but not fractions of a cent, and the reserve can't be more than the budget.
 - Both files have to be UTF-8. A number in the policy may be in quotes.
 - A policy field or a CSV column that isn't known is refused, since it may be a misspelling or students who would go unfunded.
-- An empty cell isn't taken for 0. Spaces around a cell are dropped.
-- The name of a weight or an allowance can't be blank or have a space at either end, since no cell could match it.
-- A cell is blank if it has only spaces of any kind, including tabs and zero-width ones, in quotes or not. A comma in quotes isn't blank.
+- An empty cell isn't taken for 0. Spaces and unseen characters around a cell's text are dropped, but anything outside its quotes is refused.
+- The name of a weight or an allowance can't be blank or have a space or an unseen character at either end, since no cell could match it.
+- A cell is blank if it has only unseen characters and spaces of any kind, including tabs, in quotes or not. A comma in quotes isn't blank.
 - A refusal gives the line where its row starts. A misplaced quote, or a cell under a blank name, gives its own line, which is later if a cell before it has a line break.
 - A quoted cell may have a comma or a line break, but not both, since that may be several schools' rows between two stray quotes.
 - A school needs a name that isn't blank.

@@ -66,7 +66,12 @@ results:
 - **A new school with 0 for last year's grant has its whole grant capped.** Give it a notional grant
   for last year.
 
-A spreadsheet's blank margins are ignored: any line that has only commas and spaces, and any column
+Spaces and unseen characters are dropped from both ends of every cell, including the header's, and a
+cell with nothing else is blank. An unseen character is one that Unicode calls default-ignorable, such
+as a zero-width space, a soft hyphen, a direction mark or a byte order mark. A weight or an allowance
+is refused if its name has one at either end.
+
+A spreadsheet's blank margins are ignored: any line whose cells are all blank, and any column
 whose name and cells are all blank. A cell that has something in it under a blank name is refused,
 since it may be students who would go unfunded. A school's row needs as many cells as the header,
 counting the blank ones. A message's line number is the line in the file, counting skipped lines.

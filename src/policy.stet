@@ -6,6 +6,7 @@ import ./allocation { Terms }
 import ./formula { Allowance }
 import ./fraction { Fraction, Positive, Quantity }
 import ./ratio { from_cents }
+import ./spacing
 
 // Each weight is named after its column in the schools file. The enrollment columns add up to a
 // school's students, and a loading's column counts some of those students again.
@@ -57,21 +58,27 @@ fn Policy.fault(self) -> Text? {
   if @budget.is_below(@reserve) { return "the reserve is more than the budget" }
   if @enrollment_weights.is_empty() { return "enrollment_weights needs at least one weight" }
 
-  // The schools file's cells are trimmed, so they can only match names that are too.
   for name, _ in @allowances {
-    if name.is_blank() { return "an allowance needs a name" }
-    if unicode.trim(name) != name { return "the allowance \"{name}\" has a space at one end" }
+    if spacing.is_blank(name) { return "an allowance needs a name" }
+    if padding_of(name) is some(what) { return "the allowance \"{name}\" has {what} at one end" }
   }
 
   var taken = Set<Text>.of([name_column, grant_column, last_year_students_column, allowance_column])
   for column in @weighted_columns() {
-    if column.is_blank() { return "a weight needs a name" }
-    if unicode.trim(column) != column { return "the weight \"{column}\" has a space at one end" }
+    if spacing.is_blank(column) { return "a weight needs a name" }
+    if padding_of(column) is some(what) { return "the weight \"{column}\" has {what} at one end" }
     if not taken.add(column) {
       return "the weight \"{column}\" has the name of another column"
     }
   }
 
+  none
+}
+
+// The schools file's cells are trimmed, so they can only match names that are too.
+fn padding_of(name: Str) -> Text? {
+  if unicode.trim(name) != name { return "a space" }
+  if spacing.trim(name) != name { return "an unseen character" }
   none
 }
 

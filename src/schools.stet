@@ -6,6 +6,7 @@ import ./formula { Allowance, Group, School }
 import ./fraction { Fraction, Quantity }
 import ./numerals
 import ./policy { Policy, allowance_column, grant_column, last_year_students_column, name_column }
+import ./spacing
 
 pub data BadSchools { line: Int, message: Text }
 
@@ -13,7 +14,7 @@ pub data BadSchools { line: Int, message: Text }
 type Row { line: Size, names: [Text], cells: [Text] }
   claim @cells.size == @names.size
   claim every at, name in @names {
-    if name.is_blank() { @cells[at].is_blank() }
+    if spacing.is_blank(name) { spacing.is_blank(@cells[at]) }
   }
 
 // A cell under a blank name may hold students who would go unfunded, so it's refused.
@@ -21,10 +22,10 @@ fn Row.new(line: Size, names: [Text], cells: [Text]) -> Row {
   if cells.size != names.size { fail csv.ParseError { line, kind: :wrong_cell_count } }
 
   for at, text in cells {
-    if names[at].is_blank() and not text.is_blank() {
+    if spacing.is_blank(names[at]) and not spacing.is_blank(text) {
       fail BadSchools {
         line: line + cells[..at].join("").count("\n"),  // Earlier cells may have line breaks.
-        message: "\"{unicode.trim(text)}\" is in column {at + 1}, but that column has no name",
+        message: "\"{spacing.trim(text)}\" is in column {at + 1}, but that column has no name",
       }
     }
   }
@@ -121,13 +122,13 @@ fn read_rows(text: Str, rules: Policy) -> List<School> {
 }
 
 // A spreadsheet saves an empty row as commas.
-fn are_blank(cells: [Text]) -> Bool { cells.all(text => text.is_blank()) }
+fn are_blank(cells: [Text]) -> Bool { cells.all(text => spacing.is_blank(text)) }
 
 // Returns the line and the names of the first row that isn't blank. A blank file has no columns.
 fn read_header(edit reader: csv.Reader) -> (Size, List<Text>) {
   while reader.next() {
     if not are_blank(reader.row) {
-      return (reader.line, reader.row.map(name => "{unicode.trim(name)}"))
+      return (reader.line, reader.row.map(name => "{spacing.trim(name)}"))
     }
   }
 
@@ -144,11 +145,11 @@ spec fn has_columns(names: [Text], rules: Policy) -> Bool {
 // Says that each column that has a name is one that a school is read from, and isn't hidden by an
 // earlier one of the same name.
 spec fn has_no_unread_column(names: [Text], rules: Policy) -> Bool {
-  repeats_no_name(names) and every name in names { name.is_blank() or is_read(name, rules) }
+  repeats_no_name(names) and every name in names { spacing.is_blank(name) or is_read(name, rules) }
 }
 
 spec fn repeats_no_name(names: [Text]) -> Bool {
-  every at, name in names { name.is_blank() or not names[..at].has(name) }
+  every at, name in names { spacing.is_blank(name) or not names[..at].has(name) }
 }
 
 spec fn is_read(column: Str, rules: Policy) -> Bool {
@@ -177,7 +178,7 @@ fn check_header(header: Row, rules: Policy) {
 
   for name in header.names {
     is_optional = name == allowance_column or name == last_year_students_column
-    if not name.is_blank() and not needed.has(name) and not is_optional {
+    if not spacing.is_blank(name) and not needed.has(name) and not is_optional {
       fail refusal(header, "the policy has no weight for the column \"{name}\"")
     }
   }
@@ -190,7 +191,7 @@ fn check_names_differ(header: Row) {
   for at, name in header.names {
     invariant every earlier in header.names[..at] { seen.has(earlier) }
 
-    if not seen.add(name) and not name.is_blank() {
+    if not seen.add(name) and not spacing.is_blank(name) {
       fail csv.ParseError { line: header.line, kind: :duplicate_column }
     }
   }
@@ -208,7 +209,7 @@ fn check_is_one_row(row: Row) {
 
 // Says that `number` is exactly what the row has in that column.
 spec fn is_in_cell(number: Fraction, row: Row, column: Str) -> Bool {
-  row.get(column) is some(text) and number.value() == numerals.meaning(unicode.trim(text))
+  row.get(column) is some(text) and number.value() == numerals.meaning(spacing.trim(text))
 }
 
 fn read_school(row: Row, rules: Policy) -> School {
@@ -231,8 +232,8 @@ fn read_school(row: Row, rules: Policy) -> School {
 
   claim if succeeds {
     result.allowance
-      == if row.get(allowance_column) is some(text) and not unicode.trim(text).is_empty() {
-        rules.allowances.get(unicode.trim(text))
+      == if row.get(allowance_column) is some(text) and not spacing.trim(text).is_empty() {
+        rules.allowances.get(spacing.trim(text))
       } else {
         none
       }
@@ -242,7 +243,7 @@ fn read_school(row: Row, rules: Policy) -> School {
   claim if succeeds and result.is_new() { result.last_year_grant.value().top == 0 }
 
   name = cell(row, name_column)
-  if name.is_blank() { fail refusal(row, "the school has no name") }
+  if spacing.is_blank(name) { fail refusal(row, "the school has no name") }
   if is_named_as_total(name) {
     fail refusal(row, "the row \"{name}\" looks like a total, not a school")
   }
@@ -277,13 +278,8 @@ fn read_school(row: Row, rules: Policy) -> School {
 
 // Figures can't show what is a total, since one of two identical schools is the sum of the rest.
 fn is_named_as_total(name: Str) -> Bool {
-  last_word = unicode.words(trim_blanks(name)).last() else return false
-  trim_blanks(last_word).lower_ascii() is "total" | "totals" | "subtotal"
-}
-
-// Unlike `unicode.trim`, this also drops spaces that have no width.
-fn trim_blanks(text: Str) -> Str {
-  unicode.trim_where(text, character => "{character}".is_blank())
+  last_word = unicode.words(name).last() else return false
+  spacing.trim(last_word).lower_ascii() is "total" | "totals" | "subtotal"
 }
 
 fn read_groups(row: Row, weights: Map<Text, Quantity>) -> List<Group> {
@@ -302,7 +298,7 @@ fn read_last_year_students(row: Row) -> Quantity? {
 }
 
 fn read_allowance(row: Row, rules: Policy) -> Allowance? {
-  name = unicode.trim(try row.get(allowance_column))
+  name = spacing.trim(try row.get(allowance_column))
   if name.is_empty() { return none }
 
   rules.allowances.get(name) else fail refusal(row, "the policy has no allowance \"{name}\"")
@@ -321,7 +317,7 @@ fn read_quantity(row: Row, column: Str) -> Quantity {
 fn cell(row: Row, column: Str) -> Text {
   proved require row.get(column) is not none
 
-  unicode.trim(row.get(column) else panic("the header was checked"))
+  spacing.trim(row.get(column) else panic("the header was checked"))
 }
 
 fn refusal(row: Row, take message: Text) -> BadSchools { BadSchools { line: row.line, message } }

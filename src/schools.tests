@@ -229,7 +229,7 @@ test "a total is called one even if its figures would be refused too" {
 
 test "a space that has no width doesn't hide a total" {
   name = each("Total\u{200b}", "Total \u{200b}", "\u{feff}Total")
-  expect why_refused("{header}{name},1,1,1,1,\n") == as_total(2, name)
+  expect why_refused("{header}{name},1,1,1,1,\n") == as_total(2, "Total")
 }
 
 test "only the whole of the last word makes a total" {
@@ -340,7 +340,9 @@ test "spaces and unseen characters around the text of any cells change nothing" 
   plain = each_sheet()
   padded = plain.lines()
     .map(line => line.split(',').map(text => "\"{any_padding()}{text}{any_padding()}\"").join(","))
-  expect outcome(padded.join("\n")) == outcome(plain)
+  (schools, message) = outcome(plain)
+  first_line = 3 + padded[..2].join("").count("\n")  // A repeat's message says where "A" is.
+  expect outcome(padded.join("\n")) == (schools, message.replace("line 3", "line {first_line}"))
 }
 
 test "every unseen character is dropped from both ends of every cell" {
