@@ -275,6 +275,19 @@ test "blank rows and columns never change which schools are read" (columns: Few,
   expect read_example(as_csv(with_margins(columns, rows))) == read_example(plain_sheet.join("\n"))
 }
 
+test "a margin may come before a byte order mark, even if the first name is quoted" (rows: Few) {
+  var margin = ""
+  for _ in 0..rows {
+    cells = List.filled_by(1 + Sim.below(3), _ => sim.one_of(blanks))
+    margin.add(cells.join(",") + sim.one_of(["\n", "\r\n"]))
+  }
+
+  first_name = each("school", `"school"`)
+  column = each("", ",", `"",`)
+  text = "{margin}{column}\u{feff}{header.replace("school", first_name)}{column}A,1,2,3,4,small"
+  expect read_example(text) == read_example("{header}A,1,2,3,4,small")
+}
+
 test "a refusal's line counts the lines that were skipped" (columns: Few, rows: Few) {
   text = as_csv(with_margins(columns, rows))
   for (part, mistake, message) in [
@@ -362,6 +375,10 @@ test "a space or an unseen character outside a cell's quotes is refused" {
   expect why_refused("{header}{mark}\"A\",1,1,1,1,") == "2: an unquoted cell contains a quote"
   expect why_refused("{header}\"A\"{mark},1,1,1,1,")
     == "2: {csv.ErrorKind.text_after_quote.message()}"
+
+  // Only the file's own byte order mark may come before the header's first quote.
+  rest = header.replace("school", `"school"`)
+  expect why_refused("\n\u{feff}{mark}{rest}") == "2: an unquoted cell contains a quote"
 }
 
 test "a file that's all blank has no header" {
