@@ -2,6 +2,7 @@
 
 ## Open questions
 
+- May a byte order mark come between a blank margin and a header whose first name is in quotes? The ticket on unseen characters says that anything outside a cell's quotes is refused. But the file is good without the margin, so refusing it would break rule 8, which the ticket doesn't name. So it's accepted. A mark anywhere after the header's first name is refused if it's outside a cell's quotes.
 - Should `max_grant_per_student` ever cut through a floor? The ticket that added it says that a school that would get more than its limit gets the limit, with no exception. But a limit below a school's floor would break rule 2, and one below a new school's entitlement would break rule 11. The ticket names neither rule, so they win: such a school gets its floor, which is more than its limit, and isn't called limited.
 - What should a school be called if its limit holds it down to such a floor, below its entitlement? The ticket has no word for it. For now it's headed and counted as "capped", even if there's no cap, and its Grant row says "the floor, which is above the limit".
 

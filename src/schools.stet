@@ -95,8 +95,10 @@ fn read_rows(text: Str, rules: Policy) -> List<School> {
 
   claim if succeeds { have_distinct_names(result) }
 
+  unmarked = without_late_byte_order_mark(text)
+
   // A named reader would take a blank row for the header, and refuse one of another length.
-  var reader = csv.reader(text, ',')
+  var reader = csv.reader(unmarked, ',')
   (header_line, names) = read_header(edit reader)
   check_header(Row { line: header_line, names, cells: names }, rules)
 
@@ -119,6 +121,16 @@ fn read_rows(text: Str, rules: Policy) -> List<School> {
   }
 
   schools
+}
+
+// The reader only skips a byte order mark that comes first. If a blank row or column has been put
+// before it, it would be taken for text outside the first name's quotes.
+fn without_late_byte_order_mark(text: Str) -> Text {
+  (margin, rest) = unicode.split_prefix_where(
+    text,
+    character => character is ',' | '"' or spacing.is_padding(character),
+  )
+  margin.replace("\n\u{feff}\"", "\n\"").replace(",\u{feff}\"", ",\"") + rest
 }
 
 // A spreadsheet saves an empty row as commas.
