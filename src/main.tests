@@ -146,6 +146,14 @@ test "an unseen character doesn't hide a repeated school, or a total" with scena
   })
 }
 
+test "the spaces inside a name don't hide a repeated school" with scenarios {
+  name = each("Mulga  Creek", "Mul\u{ad}ga \u{a0}Creek", "\"Mulga\nCreek\"")
+  with_tool(() => {
+    expect run_on(example_policy, "{example_schools}{name},297000,12,0,9,8,small_primary\n")
+      == refused(`schools.csv: line 8: "Mulga Creek" is already on line 5`)
+  })
+}
+
 test "a blank line may come before the byte order mark" with scenarios {
   with_tool(() => {
     expect run_on(example_policy, "\n\u{feff}{example_schools}")
@@ -191,8 +199,8 @@ test "a budget of true, or an amount in a list, is told to be a number" with sce
 
 const two_year_header = "school,last_year_grant,last_year_students,primary,low_ses,allowance\n"
 
-fn run_two_years(budget: Str, rows: Str, reserve: Str = "0") -> CommandResult {
-  rules = """
+fn two_year_rules(budget: Str, reserve: Str = "0") -> Text {
+  """
     \{
       "budget": {budget}, "reserve": {reserve},
       "max_loss_per_student": 150, "base_per_student": 9000,
@@ -200,7 +208,10 @@ fn run_two_years(budget: Str, rows: Str, reserve: Str = "0") -> CommandResult {
       "allowances": \{"small": \{"amount": 150000, "full_up_to": 15, "none_from": 300}}
     }
     """
-  run_on(rules, two_year_header + rows)
+}
+
+fn run_two_years(budget: Str, rows: Str, reserve: Str = "0") -> CommandResult {
+  run_on(two_year_rules(budget, reserve), two_year_header + rows)
 }
 
 test "a mistake in last year's students gives its line, and no report" with scenarios {
@@ -353,6 +364,31 @@ test "a baseline's working has the allowances unless both are $0" with scenarios
         Change       -$251,000: -$251,000 for enrollment, $0 for the transition
 
       """
+  })
+}
+
+test "a file with unseen characters and odd spaces gets the report of a clean one" with scenarios {
+  clean = """
+    Dune Primary,100000,10,12,0,small
+    Elm Park,150000,10,12,0,small
+    Fig Tree,0.01,20,25,0,
+    Gumnut,2790000,310,281,0,small
+    """
+  messy = "\n\u{feff}school,last_year_grant,last_year_students,primary\u{200b},low_ses,allowance\n"
+    + "\"Dune\r\nPrimary\",100000\u{200b},10,12,0,small\n"
+    + "\u{200e}Elm  Park,150000,10,\u{202a}12\u{202c},0,small\u{200b} \n"
+    + "\u{200e},,,,,\n"
+    + "Fig\tTree,0.01,20,25,0,\u{200b}\n"
+    + "Gum\u{200b}nut,2790000,310,281,0,small\n"
+  with_tool(() => {
+    ran = run_on(two_year_rules("5000000"), messy)
+    expect headings(ran) == [
+      "Dune Primary: $258,000, at entitlement",
+      "Elm Park: $258,000, at entitlement",
+      "Fig Tree: $225,000, at entitlement",
+      "Gumnut: $2,539,000, at entitlement",
+    ]
+    expect ran == run_two_years("5000000", clean)
   })
 }
 
