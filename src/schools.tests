@@ -1,5 +1,5 @@
 import sim
-import ./examples { any_padding, number, policy_text, unseen_runs }
+import ./examples { any_of, any_padding, number, policy_text, space_runs, unseen_runs }
 
 const header = "school,last_year_grant,primary,secondary,low_ses,allowance\n"
 
@@ -220,6 +220,37 @@ test "a row is a total just if its last word says so" (first: [Word], last: Word
   } else {
     expect read_example(text)[at].name == name
   }
+}
+
+// Returns a quoted cell that reads as `name`, with unseen characters anywhere in it, and with any
+// run of spaces for each space.
+fn disguised(name: Str) -> Text {
+  var text = any_padding()
+  for character in name.chars {
+    text.add(if character == ' ' { any_of(space_runs) + any_padding() } else { "{character}" })
+    for _ in 0..Sim.below(3) { text.add(any_of(unseen_runs)) }
+  }
+
+  "\"{text}{any_padding()}\""
+}
+
+test "a name is kept, compared and checked as a total as it reads" (first: [Word], last: Word) {
+  name = (first + [last]).map(word => word.text).join(" ")
+  once = "{header}{disguised(name)},1,1,1,1,\n"
+  if last.marks_total {
+    expect why_refused(once) == as_total(2, name)
+    return
+  }
+
+  expect read_example(once).map(school => school.name) == [name]
+  expect why_refused("{once}{disguised(name)},2,2,2,2,\n")
+    == "{1 + once.count("\n")}: \"{name}\" is already on line 2"
+}
+
+test "names that read differently are different schools" {
+  names: List<Text> = ["Mulga Creek", "MulgaCreek", "Mulga-Creek", "Mulga Creak", "Mülga Creek"]
+  rows = names.map(name => "{name},1,1,1,1,\n").join("")
+  expect read_example(header + rows).map(school => school.name) == names
 }
 
 test "a total is called one even if its figures would be refused too" {
