@@ -24,7 +24,7 @@
 14. A school that's called limited gets exactly its limit, and would have got more under the published cap, or with no cap if there's none.
 15. Money that a limit holds back never goes to the reserve while a higher cap could spend it.
 16. A policy without `max_grant_per_student` limits no school, and its report says nothing of limits.
-17. Unseen characters around a cell's text never change a report, or get a repeated school or a total funded.
+17. Unseen characters or repeated spaces in a school's name, or around a cell's text, never change a report, or get a repeated school or a total funded.
 
 ## Other rules
 
@@ -52,9 +52,10 @@
 - The name of a weight or an allowance can't be blank or have a space or an unseen character at either end, since no cell could match it.
 - A cell is blank if it has only unseen characters and spaces of any kind, including tabs, in quotes or not. A comma in quotes isn't blank.
 - A refusal gives the line where its row starts. A misplaced quote, or a cell under a blank name, gives its own line, which is later if a cell before it has a line break.
-- A quoted cell may have a comma or a line break, but not both, since that may be several schools' rows between two stray quotes.
+- A quoted cell may have a comma or a line break, but not both, since that may be several schools' rows between two stray quotes. A line break counts even at the cell's end.
 - A school needs a name that isn't blank.
-- In a total's name, a tab, a line break or a no-break space separates words too. A zero-width space doesn't, and is ignored at either end of the last word.
+- A zero-width space is an unseen character, so it doesn't separate the words of a school's name.
+- Only a school's name is tidied inside. A column's or an allowance's has to match the policy's exactly, apart from its ends.
 - A loading can't count more students than the school has, so both have to be in one unit, such as full-time equivalents.
 - A school has at most one allowance, which tapers by all of its students. It can't end in a cliff, so `full_up_to` has to be less than `none_from`.
 - A file with no schools puts the whole budget in the reserve.

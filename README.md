@@ -76,6 +76,11 @@ whose name and cells are all blank. A cell that has something in it under a blan
 since it may be students who would go unfunded. A school's row needs as many cells as the header,
 counting the blank ones. A message's line number is the line in the file, counting skipped lines.
 
+Inside a school's name, unseen characters are dropped too, and then each run of spaces of any kind,
+tabs or line breaks becomes one plain space. That's the name that's compared, checked as a total and
+printed. A name that's already in the file is refused, whatever its case. **Other look-alikes, such as
+misspellings, are different schools,** and each is funded.
+
 A row is refused as a total if the last word of its name is "total", "totals" or "subtotal", in any
 case, with spaces separating words. So "Grand Total" is refused, while "Total Learning College" and
 "Teetotal" are schools. **A total under any other name, such as "All schools" or "Total:", is still
@@ -183,8 +188,8 @@ Reading:
   of those columns comes twice.
 - Once a row has been read as a school, that school isn't dropped. That no school's row is skipped,
   and that each school keeps its own name and its place in the file, is only tested.
-- No two schools have the same name, ignoring capitals. Names that look alike but differ by an
-  unseen character, or by the spaces inside them, count as different, so both schools are funded.
+- No two schools have the same name, ignoring capitals, once the names have been tidied. Tidying
+  their spaces and unseen characters is only tested.
 
 The grants:
 
@@ -257,6 +262,8 @@ and no grant depends on it.
 - Which JSON field becomes which part of the policy, how the CSV is split into cells, which rows are
   skipped as blank, that blank margins change nothing, which names are totals, and which files are
   accepted or refused, with what message and line.
+- That spaces and unseen characters are dropped from around a cell's text and tidied in a name, so
+  that they change no report, and hide no repeated school or total.
 - The report's wording and layout: which figure goes beside which label, the sentence for each
   reason, the working that's shown, the change and its two parts, and the digits of any amount that
   may have decimals, including the cap, the reserve and the shortfall. So is each school's explanation

@@ -119,6 +119,5 @@ test "a limit changes nothing for a protected school" {
 }
 
 test "a name can't forge a line, or control the terminal" {
-  expect explain("\"A\nB\u{1b}\",9000,1,0,0,", cap_cents: none)
-    .starts_with("A\u{fffd}B\u{fffd}: $9,000")
+  expect explain("\"A\nB\u{1b}\",9000,1,0,0,", cap_cents: none).starts_with("A B\u{fffd}: $9,000")
 }

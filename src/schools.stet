@@ -254,8 +254,8 @@ fn read_school(row: Row, rules: Policy) -> School {
   // A mistyped count can't make a school that was funded into a new one, which has no protection.
   claim if succeeds and result.is_new() { result.last_year_grant.value().top == 0 }
 
-  name = cell(row, name_column)
-  if spacing.is_blank(name) { fail refusal(row, "the school has no name") }
+  name = spacing.tidy(cell(row, name_column))
+  if name.is_empty() { fail refusal(row, "the school has no name") }
   if is_named_as_total(name) {
     fail refusal(row, "the row \"{name}\" looks like a total, not a school")
   }
@@ -291,7 +291,7 @@ fn read_school(row: Row, rules: Policy) -> School {
 // Figures can't show what is a total, since one of two identical schools is the sum of the rest.
 fn is_named_as_total(name: Str) -> Bool {
   last_word = unicode.words(name).last() else return false
-  spacing.trim(last_word).lower_ascii() is "total" | "totals" | "subtotal"
+  last_word.lower_ascii() is "total" | "totals" | "subtotal"
 }
 
 fn read_groups(row: Row, weights: Map<Text, Quantity>) -> List<Group> {

@@ -176,8 +176,9 @@ test "wherever two quotes are added, the file is refused or has the same schools
 }
 
 test "a quoted name may have a comma, or a line break" {
-  name = each("St Mary's, Bourke", "St Mary's\nBourke")
-  expect read_example("{header}\"{name}\",1,1,1,1,\n").map(school => school.name) == [name]
+  (typed, name) =
+    each(("St Mary's, Bourke", "St Mary's, Bourke"), ("St Mary's\nBourke", "St Mary's Bourke"))
+  expect read_example("{header}\"{typed}\",1,1,1,1,\n").map(school => school.name) == [name]
 }
 
 fn as_total(line: Int, name: Str) -> Text {
@@ -208,12 +209,13 @@ fn spelled(word: Word, capitals: u16) -> Text {
 
 test "a row is a total just if its last word says so" (first: [Word], last: Word, capitals: u16) {
   space = sim.one_of([" ", "  ", "\t", "\n", "\u{a0}", "\u{3000}"])
-  name = (first + [last]).map(word => spelled(word, capitals)).join(space)
+  words = (first + [last]).map(word => spelled(word, capitals))
+  name = words.join(" ")
 
   // Its figures are the sum of the others', and it may be anywhere among them.
   var rows: List<Text> = ["A,1,1,1,1,", "B,1,1,1,1,"]
   at = Sim.below(3)
-  rows.insert(at, "\"{space}{name}{space}\",2,2,2,2,")
+  rows.insert(at, "\"{space}{words.join(space)}{space}\",2,2,2,2,")
   text = header + rows.join("\n")
   if last.marks_total {
     expect why_refused(text) == as_total(at + 2, name)

@@ -18,3 +18,9 @@ pub fn is_blank(text: Str) -> Bool {
 
   text.chars.all(character => is_padding(character))
 }
+
+// Returns the name as it reads, with no unseen characters, and one plain space between its words.
+pub fn tidy(name: Str) -> Text {
+  seen = unicode.split_where(name, character => unicode.is_default_ignorable(character)).join("")
+  unicode.words(seen).join(" ")
+}
