@@ -230,6 +230,21 @@ test "a mistake in last year's students gives its line, and no report" with scen
   })
 }
 
+test "a last year's grant of 0 is refused for a school with students in both years" with scenarios {
+  message = "the school had students last year, so its last_year_grant can't be 0"
+  rows = """
+    Dune,100000,10,12,0,small
+    Elm,150000,10,12,0,small
+    Fig,0,20,25,0,
+    Gum,2790000,310,281,0,small
+    """
+  with_tool(() => {
+    expect run_on(two_year_policy, two_year_schools.replace(",1200000,", ",0.00,"))
+      == refused("schools.csv: line 3: {message}")
+    expect run_two_years("5000000", rows) == refused("schools.csv: line 4: {message}")
+  })
+}
+
 test "growth isn't capped, and students who have left aren't protected" with scenarios {
   rows = """
     Ash,2600000,300,333,0,
