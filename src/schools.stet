@@ -58,6 +58,13 @@ spec fn have_weights(groups: [Group], weights: Map<Text, Quantity>) -> Bool {
   }
 }
 
+// Says that an open school had a grant last year just if it had students then, if the file says how
+// many. A 0 that's mistyped for either would strip the school of its protection.
+spec fn agrees_on_last_year(school: School) -> Bool {
+  earlier = school.last_year_students else return true
+  school.is_closed() or (school.last_year_grant.value().top > 0) == (earlier.value().top > 0)
+}
+
 spec fn have_distinct_names(schools: [School]) -> Bool {
   every at, school in schools {
     every earlier in schools[..at] {
@@ -68,7 +75,9 @@ spec fn have_distinct_names(schools: [School]) -> Bool {
 
 pub fn read(text: Str, rules: Policy) -> List<School> {
   claim if succeeds {
-    every school in result { is_weighted_by(school, rules) }
+    every school in result {
+      is_weighted_by(school, rules) and agrees_on_last_year(school)
+    }
   }
 
   claim if succeeds { last read_rows returned rows and result == rows }
@@ -84,7 +93,9 @@ pub fn read(text: Str, rules: Policy) -> List<School> {
 
 fn read_rows(text: Str, rules: Policy) -> List<School> {
   claim if succeeds {
-    every school in result { is_weighted_by(school, rules) }
+    every school in result {
+      is_weighted_by(school, rules) and agrees_on_last_year(school)
+    }
   }
 
   // No school that was read is dropped, and none is funded twice.
@@ -251,8 +262,7 @@ fn read_school(row: Row, rules: Policy) -> School {
       }
   }
 
-  // A mistyped count can't make a school that was funded into a new one, which has no protection.
-  claim if succeeds and result.is_new() { result.last_year_grant.value().top == 0 }
+  claim if succeeds { agrees_on_last_year(result) }
 
   name = spacing.tidy(cell(row, name_column))
   if name.is_empty() { fail refusal(row, "the school has no name") }
