@@ -19,7 +19,7 @@
 9. No cell that has something in it is silently ignored.
 10. A change in enrollment alone is neither a gain nor a loss. If a continuing school got exactly what this formula gives for last year's students, and all its counts have changed in the same proportion, its baseline is exactly its entitlement.
 11. Whenever grants are made, a new school gets its entitlement to the nearest dollar, and a closed school gets nothing.
-12. Adding the column `last_year_students` with every school's students unchanged changes no grant, cap or shortfall.
+12. Adding the column `last_year_students` with every school's students unchanged changes no grant, cap or shortfall. The one exception is that it gets a file refused if a school's last year's grant is 0.
 13. No school gets more than its limit, unless its floor is more, and then it gets just its floor.
 14. A school that's called limited gets exactly its limit, and would have got more under the published cap, or with no cap if there's none.
 15. Money that a limit holds back never goes to the reserve while a higher cap could spend it.

@@ -132,15 +132,17 @@ may still get more than the amount for each student. None of these is called lim
 ## Following enrollment
 
 Add the column `last_year_students`, with a number in every row, so that growth isn't capped and
-students who have left aren't protected. No weight may have that name.
+students who have left aren't protected. No weight may have that name. If no school's students have
+changed, adding it changes no grant, except that the file is then refused if a last year's grant is 0.
 
     school,last_year_grant,last_year_students,primary,secondary,low_ses,indigenous,allowance
     Acacia Rise Primary,0,0,100,0,20,2,small_primary
     Mulga Creek,297000,12,8,0,6,5,small_primary
     Quandong Siding,205000,6,0,0,0,0,small_primary
 
-**A continuing school,** such as Mulga Creek, has students in both years. Its floor and its capped
-amount start from its baseline, which is never rounded:
+**A continuing school,** such as Mulga Creek, has students in both years. It's refused if its last
+year's grant is 0, which would strip it of its protection, but any grant above 0 is accepted. Its
+floor and its capped amount start from its baseline, which is never rounded:
 
     (last year's grant - old allowance) × students / last year's students + new allowance
 
@@ -183,7 +185,8 @@ Reading:
 - A number is read as exactly what its digits say, so 120.4 and 120.40 are equal.
 - A school's counts, last year's grant and students, and allowance come from the columns with those
   names, and its weights are the policy's. Its students are the sum of its enrollments.
-- A school that had a grant last year is never taken for a new one.
+- A school that had a grant last year is never taken for a new one. In a file with
+  `last_year_students`, a school with students in both years is never read with a grant of 0.
 - In a school's row, every cell that isn't blank is in one of those columns or in `school`, and none
   of those columns comes twice.
 - Once a row has been read as a school, that school isn't dropped. That no school's row is skipped,
@@ -222,7 +225,7 @@ Enrollment:
   school gets nothing.
 - Giving each school the same students last year as this year changes no grant, published cap or
   shortfall. This is proved of the schools once they're read. That adding the column leaves the rest
-  of the file's reading alone is only tested.
+  of the file's reading alone, unless a last year's grant is 0, is only tested.
 
 The cap:
 

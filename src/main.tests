@@ -313,7 +313,7 @@ test "a baseline's working has the allowances unless both are $0" with scenarios
   rows = """
     Dune,100000,10,12,0,small
     Elm,150000,10,12,0,small
-    Fig,0,20,25,0,
+    Fig,0.01,20,25,0,
     Gum,2790000,310,281,0,small
     """
   with_tool(() => {
@@ -361,11 +361,11 @@ test "a baseline's working has the allowances unless both are $0" with scenarios
         Students     25
         Entitlement  $225,000
           primary    25 × 1 × $9,000 = $225,000
-        Last year    $0, for an enrollment of 20
-        Baseline     $0 × 25 / 20 = $0
-        Floor        $0 - 25 × $150 = -$3,750, raised to $0
+        Last year    $0.01, for an enrollment of 20
+        Baseline     $0.01 × 25 / 20 = $0.0125
+        Floor        $0.0125 - 25 × $150 = -$3,749.9875, raised to $0
         Grant        $225,000, the entitlement, to the nearest dollar
-        Change       +$225,000
+        Change       +$224,999.99: +$0.0025 for enrollment, +$224,999.9875 for the transition
 
       Gum: $2,539,000, at entitlement
         Students     281

@@ -295,6 +295,11 @@ fn read_school(row: Row, rules: Policy) -> School {
     fail refusal(row, "the school had no students last year, so its {grant_column} has to be 0")
   }
 
+  had_students = last_year_students?.sign() == 1
+  if school.kind() is :continuing and had_students and school.last_year_grant.sign() == 0 {
+    fail refusal(row, "the school had students last year, so its {grant_column} can't be 0")
+  }
+
   school
 }
 

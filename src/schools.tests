@@ -148,6 +148,15 @@ test "a row that can't be right for the two years is refused with its line" {
   expect why_refused("last_year_students," + two_year_header) == "1: two columns have the same name"
 }
 
+test "a grant of 0 is only refused with students in both years, and any more is accepted" {
+  zero = each("0", "0.00", "-0")
+  expect why_refused("{two_year_header}A,{zero},0.001,0,0.001,0,small")
+    == "2: the school had students last year, so its last_year_grant can't be 0"
+  expect why_refused("{two_year_header}A,0.000000000000000000000001,9,1,1,0,") == "accepted"
+  expect why_refused("{two_year_header}Closed,{zero},9,0,0,0,") == "accepted"
+  expect why_refused("{header}A,{zero},1,1,0,") == "accepted"
+}
+
 test "stray quotes can't join several schools into one" {
   rows = "\"Acacia,1000,3,0,0,\nBoronia,2000,7,0,0,\nCorrea\",3000,10,0,0,\n"
   expect why_refused(header + rows)
