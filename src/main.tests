@@ -941,6 +941,217 @@ test "a limit takes no school below its floor, and no new school below its entit
   })
 }
 
+test "a school that the cap never touched is held at floor, and not capped" with scenarios {
+  rules = example_policy.replace(`"reserve"`, `"max_grant_per_student": 20000, "reserve"`)
+  with_tool(() => {
+    ran = run_on(rules, example_schools)
+    expect ran.exit_code == 0 and ran.stderr == ""
+    expect headings(ran) == [
+      "Banksia Primary: $1,228,731, capped",
+      "Coolabah High: $10,272,500, protected",
+      "Jarrah Central: $3,576,505, capped",
+      "Mulga Creek: $295,200, held at floor",
+      "Wattle East Primary: $3,488,532, capped",
+      "Wattle West Primary: $3,488,532, capped",
+    ]
+    expect ran.stdout.starts_with("""
+      Budget               $22,400,000
+      Grants to 6 schools  $22,350,000
+      Reserve                  $50,000
+        set aside              $50,000
+        unspent                     $0
+
+      Cap on gains: $238.63 per student
+      Decimals needed to publish it: 2
+      The grants would overspend from a cap of $238.63207… (exactly 25295/106).
+
+      Protected       1  $391,400 above entitlement
+      Capped          4  $679,236 below entitlement
+      Held at floor   1    $1,500 below entitlement
+      At entitlement  0
+
+      A school gets its entitlement, or its capped amount if that is less, to the
+      nearest dollar (a half goes up). It gets its floor if that is more.
+      A limited school gets $20,000 per student instead, rounded down.
+      A school that is held at floor gets its floor, as that is above its limit.
+
+
+      """)
+    expect ran.stdout.contains("""
+      Mulga Creek: $295,200, held at floor
+        Students       12
+        Entitlement    $296,700
+          primary      12 × 1 × $9,000 = $108,000
+          low_ses      9 × 0.3 × $9,000 = $24,300
+          indigenous   8 × 0.2 × $9,000 = $14,400
+          allowance    $150,000, in full up to 15 students
+        Last year      $297,000
+        Floor          $297,000 - 12 × $150 = $295,200
+        Capped amount  $297,000 + 12 × $238.63 = $299,863.56
+        Limit          12 × $20,000 = $240,000
+        Grant          $295,200, the floor, which is above the limit
+        Change         -$1,800
+
+      """)
+  })
+}
+
+test "schools that are held at floor are counted apart from every other kind" with scenarios {
+  roll = """
+    school,last_year_grant,last_year_students,primary,allowance
+    Acacia Rise,0,0,5,small
+    Boronia,238000,12,12,small
+    Mulga Creek,255000,12.5,12.5,small
+    Nardoo,260000,10,10,small
+    Quandong Siding,0,6,0,small
+    Saltbush,192000,5,5,small
+    """
+  with_tool(() => {
+    ran = run_with_limit("20000.7", budget: "1400000", roll)
+    expect ran.exit_code == 0 and ran.stderr == ""
+    expect ran.stdout == """
+      Budget               $1,400,000
+      Grants to 6 schools  $1,137,883
+      Reserve                $262,117
+        set aside                  $0
+        unspent              $262,117
+
+      Cap on gains: none is needed
+
+      Protected       1  $18,500 above entitlement
+      Capped          0       $0 below entitlement
+      Limited         1  $17,992 below entitlement
+      Held at floor   2  $13,125 below entitlement
+      At entitlement  0
+      New             1
+      Closed          1
+
+      A school gets its entitlement, or its capped amount if that is less, to the
+      nearest dollar (a half goes up). It gets its floor if that is more.
+      A limited school gets $20,000.70 per student instead, rounded down.
+      A school that is held at floor gets its floor, as that is above its limit.
+
+      Acacia Rise: $195,000, new
+        Students     5
+        Entitlement  $195,000
+          primary    5 × 1 × $9,000 = $45,000
+          allowance  $150,000, in full up to 15 students
+        Floor        $195,000, as a new school gets its entitlement
+        Grant        $195,000, the entitlement, to the nearest dollar
+        Change       +$195,000
+
+      Boronia: $240,008, limited
+        Students     12
+        Entitlement  $258,000
+          primary    12 × 1 × $9,000 = $108,000
+          allowance  $150,000, in full up to 15 students
+        Last year    $238,000, for an enrollment of 12
+        Baseline     ($238,000 - $150,000) × 12 / 12 + $150,000 = $238,000
+        Floor        $238,000 - 12 × $150 = $236,200
+        Limit        12 × $20,000.70 = $240,008.40, lowered to $240,008
+        Grant        $240,008, the limit
+        Change       +$2,008
+
+      Mulga Creek: $253,125, held at floor
+        Students     12.5
+        Entitlement  $262,500
+          primary    12.5 × 1 × $9,000 = $112,500
+          allowance  $150,000, in full up to 15 students
+        Last year    $255,000, for an enrollment of 12.5
+        Baseline     ($255,000 - $150,000) × 12.5 / 12.5 + $150,000 = $255,000
+        Floor        $255,000 - 12.5 × $150 = $253,125
+        Limit        12.5 × $20,000.70 = $250,008.75, lowered to $250,008
+        Grant        $253,125, the floor, which is above the limit
+        Change       -$1,875
+
+      Nardoo: $258,500, protected
+        Students     10
+        Entitlement  $240,000
+          primary    10 × 1 × $9,000 = $90,000
+          allowance  $150,000, in full up to 15 students
+        Last year    $260,000, for an enrollment of 10
+        Baseline     ($260,000 - $150,000) × 10 / 10 + $150,000 = $260,000
+        Floor        $260,000 - 10 × $150 = $258,500
+        Grant        $258,500, the floor, which is above the entitlement
+        Change       -$1,500
+
+      Quandong Siding: $0, closed
+        Students   0
+        Last year  $0, for an enrollment of 6
+        Floor      $0, as the school has closed
+        Grant      $0, as the school has closed
+        Change     $0
+
+      Saltbush: $191,250, held at floor
+        Students     5
+        Entitlement  $195,000
+          primary    5 × 1 × $9,000 = $45,000
+          allowance  $150,000, in full up to 15 students
+        Last year    $192,000, for an enrollment of 5
+        Baseline     ($192,000 - $150,000) × 5 / 5 + $150,000 = $192,000
+        Floor        $192,000 - 5 × $150 = $191,250
+        Limit        5 × $20,000.70 = $100,003.50, lowered to $100,003
+        Grant        $191,250, the floor, which is above the limit
+        Change       -$750
+
+      """
+  })
+}
+
+test "a school that the cap cuts to its floor is capped, even above its limit" with scenarios {
+  roll = """
+    school,last_year_grant,primary,allowance
+    Mulga Creek,250000,12,small
+    Wattle East,3000000,371,
+    """
+  with_tool(() => {
+    ran = run_with_limit("20000", budget: "3192550", roll)
+    expect ran.exit_code == 0 and ran.stderr == ""
+    expect ran.stdout == """
+      Budget               $3,192,550
+      Grants to 2 schools  $3,192,550
+      Reserve                      $0
+        set aside                  $0
+        unspent                    $0
+
+      Cap on gains: -$150 per student
+      Decimals needed to publish it: 0
+      The grants would overspend from a cap of -$149.998… (exactly -111299/742).
+      The cap is below zero, so it is a common cut that stops at each floor.
+
+      Protected       0        $0 above entitlement
+      Capped          2  $404,450 below entitlement
+      At entitlement  0
+
+      A school gets its entitlement, or its capped amount if that is less, to the
+      nearest dollar (a half goes up). It gets its floor if that is more.
+      A limited school gets $20,000 per student instead, rounded down.
+
+      Mulga Creek: $248,200, capped
+        Students       12
+        Entitlement    $258,000
+          primary      12 × 1 × $9,000 = $108,000
+          allowance    $150,000, in full up to 15 students
+        Last year      $250,000
+        Floor          $250,000 - 12 × $150 = $248,200
+        Capped amount  $250,000 + 12 × -$150 = $248,200
+        Grant          $248,200, the capped amount, to the nearest dollar
+        Change         -$1,800
+
+      Wattle East: $2,944,350, capped
+        Students       371
+        Entitlement    $3,339,000
+          primary      371 × 1 × $9,000 = $3,339,000
+        Last year      $3,000,000
+        Floor          $3,000,000 - 371 × $150 = $2,944,350
+        Capped amount  $3,000,000 + 371 × -$150 = $2,944,350
+        Grant          $2,944,350, the capped amount, to the nearest dollar
+        Change         -$55,650
+
+      """
+  })
+}
+
 fn refused(message: Str) -> CommandResult {
   CommandResult { exit_code: 2, stderr: "school-funding: {message}\n" }
 }
