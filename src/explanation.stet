@@ -61,6 +61,13 @@ fn reason_for(grant: Integer, position: Position, cap: PublishedCap?) -> Reason 
   claim (result.label == "protected") == (paid > entitlement.nearest())
   claim (result.label == "capped") == (paid < entitlement.nearest() and not is_limited)
 
+  // The cap is only blamed for what it did: there is one, and the limit made no difference.
+  claim if result.label == "capped" {
+    cap is not none
+      and paid < entitlement.nearest()
+      and paid == position.due_without_limit(cap?.value())
+  }
+
   // The others get just what the formula gives, and are told apart by their kind.
   claim (result.label == "new") == (position.kind is :new)
   claim (result.label == "closed") == (position.kind is :closed)
