@@ -3,8 +3,6 @@
 ## Open questions
 
 - May a byte order mark come between a blank margin and a header whose first name is in quotes? The ticket on unseen characters says that anything outside a cell's quotes is refused. But the file is good without the margin, so refusing it would break rule 8, which the ticket doesn't name. So it's accepted. A mark anywhere after the header's first name is refused if it's outside a cell's quotes.
-- Should `max_grant_per_student` ever cut through a floor? The ticket that added it says that a school that would get more than its limit gets the limit, with no exception. But a limit below a school's floor would break rule 2, and one below a new school's entitlement would break rule 11. The ticket names neither rule, so they win: such a school gets its floor, which is more than its limit, and isn't called limited.
-- What should a school be called if its limit holds it down to such a floor, below its entitlement? The ticket has no word for it. For now it's headed and counted as "capped", even if there's no cap, and its Grant row says "the floor, which is above the limit".
 
 ## Rules that must always hold
 
@@ -25,6 +23,9 @@
 15. Money that a limit holds back never goes to the reserve while a higher cap could spend it.
 16. A policy without `max_grant_per_student` limits no school, and its report says nothing of limits.
 17. Unseen characters or repeated spaces in a school's name, or around a cell's text, never change a report, or get a repeated school or a total funded.
+18. A school that's called capped gets less than its entitlement, and would get the same without its limit. With no cap, none is.
+19. A school is called held at floor just if its floor is above its limit, and it would have got more without the limit, under the published cap if there is one. The heading changes no grant, cap or reserve.
+20. In a file with `last_year_students`, an open school had a grant last year just if it had students then.
 
 ## Other rules
 

@@ -112,7 +112,7 @@ trimming the allowance for every school, add a field such as `"max_grant_per_stu
 
 A school's limit is that amount times this year's students, rounded down to a whole dollar. A school
 that would get more gets the limit instead, and is headed "limited". One that would get exactly its
-limit isn't. Only a limited school has a row for it:
+limit isn't. A limited school has a row for it:
 
     Limit        12.5 × $20,000.70 = $250,008.75, lowered to $250,008
     Grant        $250,008, the limit
@@ -124,9 +124,10 @@ schools, and their dollars below entitlement, under "Limited" and not "Capped".
 **A limit never takes a school below its floor,** so it can't reduce a shortfall, and some schools
 may still get more than the amount for each student. None of these is called limited:
 
-- A school whose floor is above its limit gets its floor. If that's below its entitlement, it's
-  headed and counted as "capped", even when there's no cap. Where it would have got more without the
-  limit, its Grant row says "the floor, which is above the limit".
+- A school whose floor is above its limit gets its floor. If it would have got more without the limit,
+  under the published cap if there is one, it's headed "held at floor" and has a Limit row too. The
+  summary counts these schools, and their dollars below entitlement, under "Held at floor". Any other
+  such school has the heading that it would have without its limit.
 - A [new school](#following-enrollment) gets its entitlement, since that's its floor.
 
 ## Following enrollment
@@ -244,8 +245,10 @@ The report:
   - "protected" if it gets more than its entitlement.
   - "limited" if it gets exactly its limit, and would have got more without one, under the same cap
     if there is one.
-  - "capped" if it gets less than its entitlement and isn't limited. That can happen with no cap,
-    when a school's floor is above its limit.
+  - "held at floor" if its floor is above its limit, and it would have got more without one, in the
+    same way. It gets exactly its floor.
+  - "capped" if it gets less than its entitlement and is neither of those. Then there is a cap, and
+    under that cap it would get the same without its limit.
   - "new" or "closed" if it is, and otherwise "at entitlement".
 - The counts and the totals above and below entitlement are right, and account for the whole
   difference between the grants and the rounded entitlements.
@@ -271,8 +274,8 @@ and no grant depends on it.
   reason, the working that's shown, the change and its two parts, and the digits of any amount that
   may have decimals, including the cap, the reserve and the shortfall. So is each school's explanation
   when there's a shortfall.
-- That only a limited school has a Limit row, and that a report says nothing of limits if the policy
-  has none.
+- That only a school that's limited or held at floor has a Limit row, that the summary only mentions
+  "held at floor" if a school is, and that a report says nothing of limits if the policy has none.
 - The command line, opening the files, putting the report together and printing it, and the exit
   codes.
 - The speed.

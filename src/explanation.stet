@@ -18,7 +18,7 @@ table Reason   | label: Str       | words: Str {
   capped       | "capped"         | "the capped amount, to the nearest dollar"
   cut_to_floor | "capped"         | "the floor, which is above the capped amount"
   limited      | "limited"        | "the limit"
-  over_limit   | "capped"         | "the floor, which is above the limit"
+  at_floor     | "held at floor"  | "the floor, which is above the limit"
   new          | "new"            | "the entitlement, to the nearest dollar"
   closed       | "closed"         | "as the school has closed"
 }
@@ -38,6 +38,7 @@ fn reason_for(grant: Integer, position: Position, cap: PublishedCap?) -> Reason 
   spec paid = grant.value()
   spec entitlement = position.entitlement.value()
   spec is_limited = position.is_held_to_limit(paid, cap?.value())
+  spec is_at_floor = position.is_held_to_floor(paid, cap?.value())
 
   // The reason's words are true of the grant.
   claim match result {
@@ -49,17 +50,25 @@ fn reason_for(grant: Integer, position: Position, cap: PublishedCap?) -> Reason 
       and paid == position.floor.value()
       and not whole(paid).is_at_most(position.moved_by(chosen.value()))
     :limited => paid == position.grant_limit?.value()
-    :over_limit =>
+    :at_floor =>
       position.grant_limit is some(most) and paid == position.floor.value() and paid > most.value()
   }
 
   // A school is told that it's limited just if it gets exactly its limit, and would have got more.
   claim (result.label == "limited") == is_limited
 
+  // It's told that it's held at floor just if its floor is above its limit, and it would have got
+  // more without the limit.
+  claim (result.label == "held at floor")
+    == (position.grant_limit is some(most)
+      and position.floor.value() > most.value()
+      and paid < position.due_without_limit(cap?.value()))
+
   // A school is told that it's protected just if it gets more than the formula gives, and that it's
-  // capped just if it gets less and isn't limited.
+  // capped just if it gets less and is neither of those.
   claim (result.label == "protected") == (paid > entitlement.nearest())
-  claim (result.label == "capped") == (paid < entitlement.nearest() and not is_limited)
+  claim (result.label == "capped")
+    == (paid < entitlement.nearest() and not is_limited and not is_at_floor)
 
   // The cap is only blamed for what it did: there is one, and the limit made no difference.
   claim if result.label == "capped" {
@@ -86,11 +95,10 @@ fn reason_for(grant: Integer, position: Position, cap: PublishedCap?) -> Reason 
 
   per_student = cap?.per_student()
   if position.is_limited(grant, per_student) { return :limited }
+  if position.is_held_at_floor(grant, per_student) { return :at_floor }
 
-  // If it isn't the cap that holds this school back, it's a limit that stopped at the floor.
-  common = per_student else return :over_limit
-  versus_cap = grant.compare(position.capped_amount(common).nearest())
-  if versus_cap < 0 { :over_limit } else if versus_cap == 0 { :capped } else { :cut_to_floor }
+  common = per_student else panic("only a cap or a limit holds a school back")
+  if grant.compare(position.capped_amount(common).nearest()) > 0 { :cut_to_floor } else { :capped }
 }
 
 pub fn of_grant(
@@ -123,8 +131,10 @@ pub fn of_grant(
     ])
   }
 
-  if reason is :limited and terms.max_grant_per_student is some(max_grant) {
-    rows.push(["Limit", limit_working(school.students, max_grant, grant)])
+  if reason is :limited | :at_floor
+      and terms.max_grant_per_student is some(max_grant)
+      and position.grant_limit is some(limit) {
+    rows.push(["Limit", limit_working(school.students, max_grant, limit)])
   }
 
   rows.push(["Grant", "{whole_dollars(grant)}, {reason.words}"])

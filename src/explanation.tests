@@ -100,16 +100,26 @@ test "a school is limited just if it would have got at least a dollar more" {
 }
 
 test "a school whose floor is above its limit gets the floor, and isn't called limited" {
-  (cap_cents, reason) = each(
-    (none, "the floor, which is above the limit"),
-    (some(1), "the floor, which is above the limit"),
-    (some(-14_999), "the capped amount, to the nearest dollar"),
-    (some(-15_099), "the floor, which is above the capped amount"),
+  (cap_cents, label, reason) = each(
+    (none, "held at floor", "the floor, which is above the limit"),
+    (some(1), "held at floor", "the floor, which is above the limit"),
+    (some(-14_995), "held at floor", "the floor, which is above the limit"),
+    (some(-14_996), "capped", "the capped amount, to the nearest dollar"),
+    (some(-14_999), "capped", "the capped amount, to the nearest dollar"),
+    (some(-15_099), "capped", "the floor, which is above the capped amount"),
   )
 
   text = explain(boronia, cap_cents, max_grant: "19849.99")
-  expect text.starts_with("Boronia: $198,500, capped\n") and not text.contains("Limit")
+  expect text.starts_with("Boronia: $198,500, {label}\n")
+  expect text.contains("Limit") == (label == "held at floor")
   expect text.contains(" $198,500, {reason}\n")
+}
+
+test "a school whose floor is its entitlement isn't held at floor" {
+  row = "Mulga,259800,12,0,0,small"
+  text = explain(row, cap_cents: none, max_grant: "20000")
+  expect text.starts_with("Mulga: $258,000, at entitlement\n")
+  expect text == explain(row, cap_cents: none)
 }
 
 test "a limit changes nothing for a protected school" {

@@ -933,11 +933,14 @@ test "a limit takes no school below its floor, and no new school below its entit
     """
   with_tool(() => {
     ran = run_with_limit("20000", budget: "800000", roll)
-    expect headings(ran)
-      == ["Acacia: $195,000, new", "Boronia: $228,500, capped", "Correa: $298,500, protected"]
+    expect headings(ran) == [
+      "Acacia: $195,000, new",
+      "Boronia: $228,500, held at floor",
+      "Correa: $298,500, protected",
+    ]
     expect ran.stdout.contains("$228,500, the floor, which is above the limit\n")
-    expect ran.stdout.contains("Capped          1  $11,500 below entitlement\n")
-    expect not ran.stdout.contains("Limit")
+    expect ran.stdout.contains("Held at floor   1  $11,500 below entitlement\n")
+    expect ran.stdout.count("Limit") == 1  // That's Boronia's row.
   })
 }
 

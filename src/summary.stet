@@ -34,8 +34,13 @@ pub fn of_allocation(outcome: Allocation, positions: [Position], terms: Terms) -
   ])
 
   per_student = outcome.cap?.published.per_student()
-  moved = describe_transfers(transfers.between(outcome.grants, positions, per_student))
-  [accounts, describe_cap(outcome.cap, terms), moved, describe_rule(terms)].join("\n")
+  moved = transfers.between(outcome.grants, positions, per_student)
+  [
+    accounts,
+    describe_cap(outcome.cap, terms),
+    describe_transfers(moved),
+    describe_rule(terms, moved),
+  ].join("\n")
 }
 
 pub fn of_shortfall(shortfall: Shortfall, positions: [Position], terms: Terms) -> Text {
@@ -50,9 +55,15 @@ pub fn of_shortfall(shortfall: Shortfall, positions: [Position], terms: Terms) -
   "The protected floors are unaffordable, so no grants are made.\n\n{accounts}"
 }
 
-fn describe_rule(terms: Terms) -> Text {
+fn describe_rule(terms: Terms, moved: Transfers) -> Text {
   max_grant = terms.max_grant_per_student else return grant_rule
-  "{grant_rule}A limited school gets {dollars(max_grant)} per student instead, rounded down.\n"
+  var text =
+    "{grant_rule}A limited school gets {dollars(max_grant)} per student instead, rounded down.\n"
+  if moved.at_floor > 0 {
+    text.add("A school that is held at floor gets its floor, as that is above its limit.\n")
+  }
+
+  text
 }
 
 fn describe_cap(cap: Cap?, terms: Terms) -> Text {
@@ -75,8 +86,20 @@ fn describe_cap(cap: Cap?, terms: Terms) -> Text {
 }
 
 fn describe_transfers(moved: Transfers) -> Text {
-  Transfers { protected, above, capped, below, limited, held_back, at_entitlement, new, closed } =
-    moved
+  Transfers {
+    protected,
+    above,
+    capped,
+    below,
+    limited,
+    held_back,
+    at_floor,
+    held_back_at_floor,
+    at_entitlement,
+    new,
+    closed,
+  } = moved
+
   var rows: List<List<Text>> = [
     ["Protected", protected.with_commas(), "{whole_dollars(above)} above entitlement"],
     ["Capped", capped.with_commas(), "{whole_dollars(below)} below entitlement"],
@@ -84,6 +107,14 @@ fn describe_transfers(moved: Transfers) -> Text {
 
   if limited > 0 {
     rows.push(["Limited", limited.with_commas(), "{whole_dollars(held_back)} below entitlement"])
+  }
+
+  if at_floor > 0 {
+    rows.push([
+      "Held at floor",
+      at_floor.with_commas(),
+      "{whole_dollars(held_back_at_floor)} below entitlement",
+    ])
   }
 
   rows.push(["At entitlement", at_entitlement.with_commas()])

@@ -16,7 +16,7 @@ test "new and closed schools aren't counted as at entitlement" {
   expect (moved.at_entitlement, moved.new, moved.closed) == (1, 1, 2)
 }
 
-test "only a school that its limit holds back is counted as limited, and not as capped" {
+test "only a school that its limit holds back is counted as limited or held at floor, not as capped" {
   positions = [
     with_limit("110", last_year: "1050", entitlement: "2000"),  // The cap would pay $1,150.
     with_limit("110", last_year: "1000", entitlement: "1500"),  // It pays exactly the limit.
@@ -26,6 +26,6 @@ test "only a school that its limit holds back is counted as limited, and not as 
 
   cap = number("10")
   moved = between(positions.map(each_one => each_one.grant_under(cap)), positions, cap)
-  expect (moved.limited, moved.capped, moved.at_entitlement) == (1, 2, 1)
-  expect "{moved.held_back} {moved.below}" == "900 470"
+  expect (moved.limited, moved.at_floor, moved.capped, moved.at_entitlement) == (1, 1, 1, 1)
+  expect "{moved.held_back} {moved.held_back_at_floor} {moved.below}" == "900 70 400"
 }

@@ -36,7 +36,7 @@ REASONS = {
     "capped": ("capped", "the capped amount, to the nearest dollar"),
     "cut to floor": ("capped", "the floor, which is above the capped amount"),
     "limited": ("limited", "the limit"),
-    "over limit": ("capped", "the floor, which is above the limit"),
+    "over limit": ("held at floor", "the floor, which is above the limit"),
     "new": ("new", "the entitlement, to the nearest dollar"),
     "closed": ("closed", "as the school has closed"),
 }
@@ -220,7 +220,7 @@ class School:
         if cap is not None and self.kind == "continuing":
             amount = self.baseline + self.students * cap
             yield "Capped amount # + # × # = #", self.baseline, self.students, cap, amount
-        if reason == "limited":
+        if reason in ("limited", "over limit"):
             working = (self.students, self.max_grant, self.students * self.max_grant)
             if working[-1] == self.limit:
                 yield "Limit # × # = #", *working
@@ -337,27 +337,36 @@ def audit(schools, budget):
 
     cap_texts = found(r"Cap on gains: (\S+) per student")
     cap = number(cap_texts[0]) if cap_texts else None
-    excesses, held_back = [], []
+    excesses, held_back, at_floor = [], [], []
     for school, grant in zip(schools, grants):
         if grant == school.limit < school.grant_without_limit(cap):
             held_back.append(nearest(school.entitlement) - grant)
+        elif school.floor > school.limit and grant < school.grant_without_limit(cap):
+            at_floor.append(nearest(school.entitlement) - grant)
         else:
+            assert grant == school.grant_without_limit(cap)
             excesses.append(grant - nearest(school.entitlement))
 
     limited = ("Limited # # below entitlement", len(held_back), sum(held_back))
+    held = ("Held at floor # # below entitlement", len(at_floor), sum(at_floor))
     above, below = [e for e in excesses if e > 0], [-e for e in excesses if e < 0]
     new, closed = (sum(school.kind == kind for school in schools) for kind in ("new", "closed"))
     check(transfers, [
         ("Protected # # above entitlement", len(above), sum(above)),
         ("Capped # # below entitlement", len(below), sum(below)),
         *([limited] if held_back else []),
+        *([held] if at_floor else []),
         ("At entitlement #", excesses.count(0) - new - closed),
         *(row for row in [("New #", new), ("Closed #", closed)] if row[1] > 0),
     ])
 
     max_grant = schools[0].max_grant
     third_line = ("A limited school gets # per student instead, rounded down.", max_grant)
-    check("\n".join(rule.splitlines()[2:]), [third_line] if max_grant else [])
+    fourth_line = ("A school that is held at floor gets its floor, as that is above its limit.",)
+    check("\n".join(rule.splitlines()[2:]), [
+        *([third_line] if max_grant else []),
+        *([fourth_line] if at_floor else []),
+    ])
 
     assert bool(found("The cap is below zero.*")) == (cap is not None and cap < 0)
     for at, school in enumerate(schools):
