@@ -172,7 +172,12 @@ protection.
 **A closed school,** such as Quandong Siding, has no students this year. It gets $0, even if it names
 an allowance. If it had no students last year too, it's refused.
 
-These rows are from [examples/two-years](examples/two-years), which has the policy, the schools and
+**Keep a renamed school in one row,** under its new name, with last year's grant and students. **Give
+merged schools one row,** with last year's grants added up, and last year's students too. The file
+can't show that a closed row and a new one are the same school, so a school that's entered that way
+loses its floor, or escapes the cap, with no warning.
+
+The rows above are from [examples/two-years](examples/two-years), which has the policy, the schools and
 the whole report.
 
 ## What's proved
