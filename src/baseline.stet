@@ -63,6 +63,8 @@ pub proof fn likes_start_alike(a: School, b: School) {
 
     (rest_a, rest_b) = (grant_a.minus(old_a), grant_b.minus(old_b))
     ratio.equal_sums(grant_a, grant_b, old_a.negated(), old_b.negated())
+
+    // What's left after the old allowances is scaled alike.
     ratio.equal_products(rest_a, rest_b, growth_a, growth_b)
 
     // The new allowances go on top of equal amounts.

@@ -98,6 +98,8 @@ fn cap_that_holds_nobody_back(positions: [Position]) -> Fraction {
     if position.kind is not :continuing { continue }
 
     needed = position.cap_for(position.entitlement)
+
+    // That cap pays the school its rounded entitlement, and so does any higher one.
     proof ratio.equals_round_alike(position.moved_by(needed.value()), position.entitlement.value())
     proof position.higher_cap_never_pays_less(needed.value(), highest.value())
     if highest.is_below(needed) {

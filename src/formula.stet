@@ -96,11 +96,11 @@ proof fn share_is_within_amount(share: Ratio, amount: Ratio, part: Ratio, span: 
   require share.times(span).equals(amount.times(part))
   claim share.top >= 0 and share.is_at_most(amount)
 
+  // The part is at most the span, and scaling both by the amount keeps that so.
   prove amount.times(part).is_at_most(amount.times(span)) by {
     if amount.top > 0 { ratio.scaling_keeps_order(part, span, amount) }
   }
 
-  ratio.order_is_transitive(share.times(span), amount.times(part), amount.times(span))
   ratio.order_is_transitive(whole(0).times(span), amount.times(part), share.times(span))
 
   // Dividing by the span gives the upper bound.
@@ -197,11 +197,6 @@ proof fn one_more_group(total: Ratio, allowance: Ratio, done: Ratio, next: Ratio
   // Paying the base to each group comes to the same as paying it to all of them together.
   ratio.scaling_distributes(done, next, base)
   ratio.equal_sums(allowance, allowance, earlier.plus(added), both)
-  ratio.equality_is_transitive(
-    total.plus(added),
-    allowance.plus(earlier.plus(added)),
-    allowance.plus(both),
-  )
 }
 
 // Says that two schools have the same figures, however those are written. Names don't count.
@@ -302,6 +297,8 @@ proof fn like_allowances_pay_alike(a: Allowance, b: Allowance, size_a: Ratio, si
   // If that's the taper, they're as far along it.
   (part_a, part_b) = (high_a.minus(size_a), high_b.minus(size_b))
   (amount_a, amount_b) = (a.amount.value(), b.amount.value())
+
+  // The parts that are left are equal, and so are the spans.
   ratio.equal_sums(high_a, high_b, size_a.negated(), size_b.negated())
   ratio.equal_sums(high_a, high_b, low_a.negated(), low_b.negated())
   ratio.equal_products(amount_a, amount_b, part_a, part_b)

@@ -219,7 +219,7 @@ pub proof fn Position.holds_below_limit(self, cap: Ratio, limit: Ratio, lower: R
 
   if @kind is :continuing {
     next = @due_under(cap) + 1
-    @move_keeps_order(lower, limit)
+    @move_keeps_order(lower, limit)  // The lower cap moves the school no further.
     @move_keeps_order(limit, lower)
     ratio.order_is_transitive(@moved_by(limit), half_below(next), @moved_by(lower))
     ratio.nearest_reaches(@moved_by(lower), next + 1)

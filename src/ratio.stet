@@ -153,7 +153,7 @@ pub proof fn equals_round_alike(a: Ratio, b: Ratio) {
 
   // The same holds the other way around.
   nearest_keeps_order(b, a)
-  ceiling_keeps_order(b, a)
+  ceiling_keeps_order(b, a)  // So neither ceiling is above the other.
 }
 
 pub proof fn equals_round_down_alike(a: Ratio, b: Ratio) {

@@ -211,9 +211,7 @@ fn check_names_differ(header: Row) {
   claim if succeeds { repeats_no_name(header.names) }
 
   var seen = Set<Text>()
-  for at, name in header.names {
-    invariant every earlier in header.names[..at] { seen.has(earlier) }
-
+  for name in header.names {
     if not seen.add(name) and not spacing.is_blank(name) {
       fail csv.ParseError { line: header.line, kind: :duplicate_column }
     }
