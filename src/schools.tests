@@ -391,6 +391,7 @@ fn outcome(text: Str) -> (List<School>, Text) {
   (read_example(text), "") catch BadSchools(bad) { ([], bad.message) }
 }
 
+// The parameter makes this run many times, each with other padding.
 test "spaces and unseen characters around the text of any cells change nothing" (_seed: Int) {
   plain = each_sheet()
   padded = plain.lines()

@@ -1,7 +1,7 @@
 // Drops what a reader can't see in a cell or a name. An unseen character is one that Unicode calls
 // default-ignorable, such as a zero-width space, a direction mark or a byte order mark.
 //
-// Use these in place of `unicode.trim` and `Str.is_blank`, which let unseen characters through.
+// Use these in place of `unicode.trim` and `Str.is_blank`, which miss most unseen characters.
 
 import unicode
 
