@@ -1,29 +1,38 @@
 // These tests run the real main on a simulated machine.
 import server/scenarios { CommandResult, run_command, write_file }
 
-// The floors are $970, $1,930 and $2,901, and the entitlements $1,600, $3,000 and $2,000.
-const three_schools = """
-  school,last_year_grant,students,disadvantaged
-  Acacia,1000,3,2.5
-  Boronia,2000,7,4
-  Correa,3000.01,10,0
-  """
-
 const example_policy: Str = embed "../examples/policy.json"
 const example_schools: Str = embed "../examples/schools.csv"
 const two_year_policy: Str = embed "../examples/two-years/policy.json"
 const two_year_schools: Str = embed "../examples/two-years/schools.csv"
 const two_year_report: Str = embed "../examples/two-years/report.txt"
 
-fn policy_with(budget: Str) -> Text {
-  `{"budget": BUDGET, "reserve": 100, "max_loss_per_student": 10, "base_per_student": 200, `.replace(
-    "BUDGET",
-    budget,
-  ) + `"enrollment_weights": {"students": 1}, "loading_weights": {"disadvantaged": 2}}`
-}
+fn with_tool(scene: fn()) { scenarios.run(main, autostart: false, scene) }
 
-fn run_with(budget: Str, schools_csv: Str = three_schools) -> CommandResult {
-  run_on(policy_with(budget), schools_csv)
+// Each argument is a field's JSON, or none to leave that field out.
+fn policy_with(
+  budget: Str,
+  reserve: Str? = none,
+  max_grant: Str? = none,
+  max_loss: Str = "150",
+  base: Str = "9000",
+  enrollments: Str = `{"primary": 1}`,
+  loadings: Str? = none,
+  allowances: Str? = `{"small": {"amount": 150000, "full_up_to": 15, "none_from": 300}}`,
+) -> Text {
+  fields: [(Str, Str?)] = [
+    ("budget", budget),
+    ("reserve", reserve),
+    ("max_grant_per_student", max_grant),
+    ("max_loss_per_student", max_loss),
+    ("base_per_student", base),
+    ("enrollment_weights", enrollments),
+    ("loading_weights", loadings),
+    ("allowances", allowances),
+  ]
+
+  written = fields.filter_map(((name, value)) => value.map(json => "\"{name}\": {json}"))
+  "\{{written.join(", ")}}"
 }
 
 fn run_on(policy_json: Str, schools_csv: Str) -> CommandResult {
@@ -32,11 +41,43 @@ fn run_on(policy_json: Str, schools_csv: Str) -> CommandResult {
   run_command("policy.json schools.csv")
 }
 
-fn with_tool(scene: fn()) { scenarios.run(main, autostart: false, scene) }
+fn refused(message: Str) -> CommandResult {
+  CommandResult { exit_code: 2, stderr: "school-funding: {message}\n" }
+}
+
+// Returns the first line of each school's explanation.
+fn headings(ran: CommandResult) -> List<Text> {
+  sections = ran.stdout.split_text("\n\n").filter(section => section.contains("\n  Students"))
+  sections.map(section => "{section.cut('\n').0}")
+}
+
+// The floors are $970, $1,930 and $2,901, and the entitlements $1,600, $3,000 and $2,000.
+const three_schools = """
+  school,last_year_grant,students,disadvantaged
+  Acacia,1000,3,2.5
+  Boronia,2000,7,4
+  Correa,3000.01,10,0
+  """
+
+fn three_school_policy(budget: Str) -> Text {
+  policy_with(
+    budget,
+    reserve: "100",
+    max_loss: "10",
+    base: "200",
+    enrollments: `{"students": 1}`,
+    loadings: `{"disadvantaged": 2}`,
+    allowances: none,
+  )
+}
+
+fn run_three_schools(budget: Str) -> CommandResult {
+  run_on(three_school_policy(budget), three_schools)
+}
 
 test "a capped allocation states its reserve, its cap and the decimals" with scenarios {
   with_tool(() => {
-    ran = run_with(budget: "6102.25")
+    ran = run_three_schools(budget: "6102.25")
     expect ran.exit_code == 0 and ran.stderr == ""
     expect ran.stdout.starts_with("""
       Budget               $6,102.25
@@ -62,7 +103,7 @@ test "a capped allocation states its reserve, its cap and the decimals" with sce
 
 test "a budget that pays for everything needs no cap" with scenarios {
   with_tool(() => {
-    printed = run_with(budget: "8000").stdout
+    printed = run_three_schools(budget: "8000").stdout
     expect printed.contains("  unspent              $399\n\nCap on gains: none,")
     expect printed.contains("At entitlement  2\n")
   })
@@ -70,7 +111,7 @@ test "a budget that pays for everything needs no cap" with scenarios {
 
 test "a cap below zero is pointed out" with scenarios {
   with_tool(() => {
-    printed = run_with(budget: "5902").stdout
+    printed = run_three_schools(budget: "5902").stdout
     expect printed.contains("Cap on gains: -$9.9 per student\n")
     expect printed.contains("The cap is below zero")
   })
@@ -78,7 +119,7 @@ test "a cap below zero is pointed out" with scenarios {
 
 test "a cap of zero isn't called a cut" with scenarios {
   with_tool(() => {
-    printed = run_with(budget: "6001").stdout
+    printed = run_three_schools(budget: "6001").stdout
     expect printed.contains("Cap on gains: $0 per student\nDecimals needed to publish it: 0\n")
     expect not printed.contains("below zero")
   })
@@ -86,7 +127,7 @@ test "a cap of zero isn't called a cut" with scenarios {
 
 test "unaffordable floors give the shortfall, and exit with 1" with scenarios {
   with_tool(() => {
-    ran = run_with(budget: "5900.99")
+    ran = run_three_schools(budget: "5900.99")
     expect ran.exit_code == 1 and ran.stderr == ""
     expect ran.stdout.starts_with("""
       The protected floors are unaffordable, so no grants are made.
@@ -102,22 +143,18 @@ test "unaffordable floors give the shortfall, and exit with 1" with scenarios {
 
 test "each school is explained, in the order of the file" with scenarios {
   with_tool(() => {
-    expect headings(run_with(budget: "6102.25"))
+    expect headings(run_three_schools(budget: "6102.25"))
       == ["Acacia: $1,030, capped", "Boronia: $2,071, capped", "Correa: $2,901, protected"]
-    expect headings(run_with(budget: "100"))
+    expect headings(run_three_schools(budget: "100"))
       == ["Acacia: a floor of $970", "Boronia: a floor of $1,930", "Correa: a floor of $2,901"]
   })
 }
 
-fn headings(ran: CommandResult) -> List<Text> {
-  sections = ran.stdout.split_text("\n\n").filter(section => section.contains("\n  Students"))
-  sections.map(section => "{section.cut('\n').0}")
-}
-
 test "bad input names its file, prints no report, and exits with 2" with scenarios {
   with_tool(() => {
-    expect run_with(budget: "99") == refused("policy.json: the reserve is more than the budget")
-    expect run_with("9000", three_schools.replace(",10,", ",0,"))
+    expect run_three_schools(budget: "99")
+      == refused("policy.json: the reserve is more than the budget")
+    expect run_on(three_school_policy("9000"), three_schools.replace(",10,", ",0,"))
       == refused("schools.csv: line 4: the school has no students")
     expect run_command("policy.json lost.csv") == refused("lost.csv: no such file or folder")
     expect run_command("policy.json").exit_code == 2
@@ -171,8 +208,7 @@ test "the example gets its usual report with a blank margin" with scenarios {
 }
 
 test "margins may be anywhere, but have to be blank" with scenarios {
-  rules = `{"budget": 30000, "max_loss_per_student": 50, "base_per_student": 1000, `
-    + `"enrollment_weights": {"primary": 1}}`
+  rules = policy_with(budget: "30000", max_loss: "50", base: "1000", allowances: none)
   with_tool(() => {
     usual = run_on(rules, "school,last_year_grant,primary\nAcacia,12000,10\nBoronia,18000,20\n")
     expect headings(usual) == ["Acacia: $11,500, protected", "Boronia: $18,500, capped"]
@@ -197,21 +233,10 @@ test "a budget of true, or an amount in a list, is told to be a number" with sce
   })
 }
 
-const two_year_header = "school,last_year_grant,last_year_students,primary,low_ses,allowance\n"
-
-fn two_year_rules(budget: Str, reserve: Str = "0") -> Text {
-  """
-    \{
-      "budget": {budget}, "reserve": {reserve},
-      "max_loss_per_student": 150, "base_per_student": 9000,
-      "enrollment_weights": \{"primary": 1}, "loading_weights": \{"low_ses": 0.3},
-      "allowances": \{"small": \{"amount": 150000, "full_up_to": 15, "none_from": 300}}
-    }
-    """
-}
-
+// Runs on these rows, under a header that has last year's students and a loading.
 fn run_two_years(budget: Str, rows: Str, reserve: Str = "0") -> CommandResult {
-  run_on(two_year_rules(budget, reserve), two_year_header + rows)
+  header = "school,last_year_grant,last_year_students,primary,low_ses,allowance\n"
+  run_on(policy_with(budget, reserve, loadings: `{"low_ses": 0.3}`), header + rows)
 }
 
 test "a mistake in last year's students gives its line, and no report" with scenarios {
@@ -396,7 +421,7 @@ test "a file with unseen characters and odd spaces gets the report of a clean on
     + "Fig\tTree,0.01,20,25,0,\u{200b}\n"
     + "Gum\u{200b}nut,2790000,310,281,0,small\n"
   with_tool(() => {
-    ran = run_on(two_year_rules("5000000"), messy)
+    ran = run_on(policy_with(budget: "5000000", loadings: `{"low_ses": 0.3}`), messy)
     expect headings(ran) == [
       "Dune Primary: $258,000, at entitlement",
       "Elm Park: $258,000, at entitlement",
@@ -533,22 +558,6 @@ test "saying that the students haven't changed changes no grant, cap or shortfal
   })
 }
 
-fn run_with_limit(
-  max_grant: Str,
-  budget: Str,
-  schools_csv: Str,
-  reserve: Str = "0",
-) -> CommandResult {
-  rules = """
-    \{
-      "budget": {budget}, "reserve": {reserve}, "max_grant_per_student": {max_grant},
-      "max_loss_per_student": 150, "base_per_student": 9000, "enrollment_weights": \{"primary": 1},
-      "allowances": \{"small": \{"amount": 150000, "full_up_to": 15, "none_from": 300}}
-    }
-    """
-  run_on(rules, schools_csv)
-}
-
 const one_tiny_school = """
   school,last_year_grant,primary,allowance
   Mulga Creek,238000,12,small
@@ -559,14 +568,14 @@ const one_tiny_school = """
 test "a limit that isn't more than 0 is refused by name" with scenarios {
   max_grant = each("0", "-20000")
   with_tool(() => {
-    expect run_with_limit(max_grant, budget: "7200000", one_tiny_school)
+    expect run_on(policy_with(budget: "7200000", max_grant: max_grant), one_tiny_school)
       == refused(`policy.json: "max_grant_per_student": has to be more than 0`)
   })
 }
 
 test "what a limit holds back raises the cap" with scenarios {
   with_tool(() => {
-    ran = run_with_limit("20000", budget: "7200000", one_tiny_school)
+    ran = run_on(policy_with(budget: "7200000", max_grant: "20000"), one_tiny_school)
     expect ran.exit_code == 0 and ran.stderr == ""
     expect ran.stdout == """
       Budget               $7,200,000
@@ -631,7 +640,7 @@ test "with no cap, what a limit holds back joins the reserve" with scenarios {
     Wattle East,3000000,371,
     """
   with_tool(() => {
-    ran = run_with_limit("20000.7", budget: "3600000", roll, reserve: "10000")
+    ran = run_on(policy_with(budget: "3600000", reserve: "10000", max_grant: "20000.7"), roll)
     expect ran.exit_code == 0 and ran.stderr == ""
     expect ran.stdout == """
       Budget               $3,600,000
@@ -683,7 +692,7 @@ test "a school that the cap keeps under its limit is capped" with scenarios {
     Wattle East,3000000,376,
     """
   with_tool(() => {
-    ran = run_with_limit("20000", budget: "3625000", roll)
+    ran = run_on(policy_with(budget: "3625000", max_grant: "20000"), roll)
     expect ran.exit_code == 0 and ran.stderr == ""
     expect ran.stdout == """
       Budget               $3,625,000
@@ -749,7 +758,7 @@ test "a school that gets exactly its limit anyway isn't limited" with scenarios 
     Boronia,200000,10,small
     """
   with_tool(() => {
-    ran = run_with_limit("21500", budget: "600000", roll)
+    ran = run_on(policy_with(budget: "600000", max_grant: "21500"), roll)
     expect ran.exit_code == 0 and ran.stderr == ""
     expect ran.stdout == """
       Budget               $600,000
@@ -804,7 +813,7 @@ test "a limit counts this year's students, beside new and closed schools" with s
     Wattle East,3000000,375,400,
     """
   with_tool(() => {
-    ran = run_with_limit("20000", budget: "4900000", roll)
+    ran = run_on(policy_with(budget: "4900000", max_grant: "20000"), roll)
     expect ran.exit_code == 0 and ran.stderr == ""
     expect ran.stdout == """
       Budget               $4,900,000
@@ -887,7 +896,7 @@ test "a limit counts this year's students, beside new and closed schools" with s
 
 test "a shortfall's report says nothing of the limit" with scenarios {
   with_tool(() => {
-    ran = run_with_limit("20000", budget: "6900000", one_tiny_school)
+    ran = run_on(policy_with(budget: "6900000", max_grant: "20000"), one_tiny_school)
     expect ran.exit_code == 1 and ran.stderr == ""
     expect ran.stdout == """
       The protected floors are unaffordable, so no grants are made.
@@ -932,7 +941,7 @@ test "a limit takes no school below its floor, and no new school below its entit
     Correa,300000,10,10,small
     """
   with_tool(() => {
-    ran = run_with_limit("20000", budget: "800000", roll)
+    ran = run_on(policy_with(budget: "800000", max_grant: "20000"), roll)
     expect headings(ran) == [
       "Acacia: $195,000, new",
       "Boronia: $228,500, held at floor",
@@ -1010,7 +1019,7 @@ test "schools that are held at floor are counted apart from every other kind" wi
     Saltbush,192000,5,5,small
     """
   with_tool(() => {
-    ran = run_with_limit("20000.7", budget: "1400000", roll)
+    ran = run_on(policy_with(budget: "1400000", max_grant: "20000.7"), roll)
     expect ran.exit_code == 0 and ran.stderr == ""
     expect ran.stdout == """
       Budget               $1,400,000
@@ -1108,7 +1117,7 @@ test "a school that the cap cuts to its floor is capped, even above its limit" w
     Wattle East,3000000,371,
     """
   with_tool(() => {
-    ran = run_with_limit("20000", budget: "3192550", roll)
+    ran = run_on(policy_with(budget: "3192550", max_grant: "20000"), roll)
     expect ran.exit_code == 0 and ran.stderr == ""
     expect ran.stdout == """
       Budget               $3,192,550
@@ -1153,8 +1162,4 @@ test "a school that the cap cuts to its floor is capped, even above its limit" w
 
       """
   })
-}
-
-fn refused(message: Str) -> CommandResult {
-  CommandResult { exit_code: 2, stderr: "school-funding: {message}\n" }
 }
