@@ -115,11 +115,89 @@ test "a cap below zero is pointed out" with scenarios {
   })
 }
 
+test "a cut stops at a floor that was rounded up" with scenarios {
+  roll = """
+    school,last_year_grant,primary,allowance
+    Mulga Creek,200300.20,12,small
+    Wattle East,3000000,371,
+    """
+  with_tool(() => {
+    ran = run_on(policy_with(budget: "3142851"), roll)
+    expect ran.exit_code == 0 and ran.stderr == ""
+    expect ran.stdout == """
+      Budget               $3,142,851
+      Grants to 2 schools  $3,142,851
+      Reserve                      $0
+        set aside                  $0
+        unspent                    $0
+
+      Cap on gains: -$150 per student
+      Decimals needed to publish it: 0
+      The grants would overspend from a cap of -$149.998… (exactly -111299/742).
+      The cap is below zero, so it is a common cut that stops at each floor.
+
+      Protected       0        $0 above entitlement
+      Capped          2  $454,149 below entitlement
+      At entitlement  0
+
+      A school gets its entitlement, or its capped amount if that is less, to the
+      nearest dollar (a half goes up). It gets its floor if that is more.
+
+      Mulga Creek: $198,501, capped
+        Students       12
+        Entitlement    $258,000
+          primary      12 × 1 × $9,000 = $108,000
+          allowance    $150,000, in full up to 15 students
+        Last year      $200,300.20
+        Floor          $200,300.20 - 12 × $150 = $198,500.20, raised to $198,501
+        Capped amount  $200,300.20 + 12 × -$150 = $198,500.20
+        Grant          $198,501, the floor, which is above the capped amount
+        Change         -$1,799.20
+
+      Wattle East: $2,944,350, capped
+        Students       371
+        Entitlement    $3,339,000
+          primary      371 × 1 × $9,000 = $3,339,000
+        Last year      $3,000,000
+        Floor          $3,000,000 - 371 × $150 = $2,944,350
+        Capped amount  $3,000,000 + 371 × -$150 = $2,944,350
+        Grant          $2,944,350, the capped amount, to the nearest dollar
+        Change         -$55,650
+
+      """
+  })
+}
+
 test "a cap of zero isn't called a cut" with scenarios {
   with_tool(() => {
     printed = run_three_schools(budget: "6001").stdout
     expect printed.contains("Cap on gains: $0 per student\nDecimals needed to publish it: 0\n")
     expect not printed.contains("below zero")
+  })
+}
+
+test "with no schools, the whole budget is the reserve" with scenarios {
+  roll = "school,last_year_grant,primary,allowance\n"
+  with_tool(() => {
+    ran = run_on(policy_with(budget: "5000.25", reserve: "1000"), roll)
+    expect ran.exit_code == 0 and ran.stderr == ""
+    expect ran.stdout == """
+      Budget               $5,000.25
+      Grants to 0 schools         $0
+      Reserve              $5,000.25
+        set aside             $1,000
+        unspent            $4,000.25
+
+      Cap on gains: none, as the budget pays for every entitlement and floor
+
+      Protected       0  $0 above entitlement
+      Capped          0  $0 below entitlement
+      At entitlement  0
+
+      A school gets its entitlement, or its capped amount if that is less, to the
+      nearest dollar (a half goes up). It gets its floor if that is more.
+
+      """
   })
 }
 
@@ -166,5 +244,13 @@ test "a budget of true, or an amount in a list, is told to be a number" with sce
       == refused(`policy.json: "budget": ` + advice)
     expect run_on(example_policy.replace("150000", "[150000]"), example_schools)
       == refused(`policy.json: "allowances.small_primary.amount": ` + advice)
+  })
+}
+
+test "a weight with an unseen character at one end is refused by name" with scenarios {
+  rules = policy_with(budget: "5000000", enrollments: `{"primary\u200b": 1}`)
+  with_tool(() => {
+    expect run_on(rules, "school,last_year_grant,primary,allowance\nBox,1700000,210,\n")
+      == refused("policy.json: the weight \"primary\u{200b}\" has an unseen character at one end")
   })
 }

@@ -607,3 +607,120 @@ test "schools that are held at floor are counted apart from every other kind" wi
       """
   })
 }
+
+test "one report can have a school under every heading" with scenarios {
+  roll = """
+    school,last_year_grant,last_year_students,primary,allowance
+    Acacia Rise,0,0,5,small
+    Boronia,238000,12,12,small
+    Coolabah,3800000,400,400,
+    Kurrajong,890000,100,100,
+    Mulga Creek,255000,12,12,small
+    Quandong Siding,205000,6,0,small
+    Wattle East,3000000,375,371,
+    """
+  with_tool(() => {
+    ran = run_on(policy_with(budget: "8600000", reserve: "2500.5", max_grant: "20000"), roll)
+    expect ran.exit_code == 0 and ran.stderr == ""
+    expect ran.stdout == """
+      Budget               $8,600,000
+      Grants to 7 schools  $8,597,499
+      Reserve                  $2,501
+        set aside           $2,500.50
+        unspent                 $0.50
+
+      Cap on gains: $812.128 per student
+      Decimals needed to publish it: 3
+      The grants would overspend from a cap of $812.128032… (exactly 602599/742).
+
+      Protected       1  $140,000 above entitlement
+      Capped          1   $69,701 below entitlement
+      Limited         1   $18,000 below entitlement
+      Held at floor   1    $4,800 below entitlement
+      At entitlement  1
+      New             1
+      Closed          1
+
+      A school gets its entitlement, or its capped amount if that is less, to the
+      nearest dollar (a half goes up). It gets its floor if that is more.
+      A limited school gets $20,000 per student instead, rounded down.
+      A school that is held at floor gets its floor, as that is above its limit.
+
+      Acacia Rise: $195,000, new
+        Students     5
+        Entitlement  $195,000
+          primary    5 × 1 × $9,000 = $45,000
+          allowance  $150,000, in full up to 15 students
+        Floor        $195,000, as a new school gets its entitlement
+        Grant        $195,000, the entitlement, to the nearest dollar
+        Change       +$195,000
+
+      Boronia: $240,000, limited
+        Students       12
+        Entitlement    $258,000
+          primary      12 × 1 × $9,000 = $108,000
+          allowance    $150,000, in full up to 15 students
+        Last year      $238,000, for an enrollment of 12
+        Baseline       ($238,000 - $150,000) × 12 / 12 + $150,000 = $238,000
+        Floor          $238,000 - 12 × $150 = $236,200
+        Capped amount  $238,000 + 12 × $812.128 = $247,745.536
+        Limit          12 × $20,000 = $240,000
+        Grant          $240,000, the limit
+        Change         +$2,000
+
+      Coolabah: $3,740,000, protected
+        Students       400
+        Entitlement    $3,600,000
+          primary      400 × 1 × $9,000 = $3,600,000
+        Last year      $3,800,000, for an enrollment of 400
+        Baseline       $3,800,000 × 400 / 400 = $3,800,000
+        Floor          $3,800,000 - 400 × $150 = $3,740,000
+        Capped amount  $3,800,000 + 400 × $812.128 = $4,124,851.20
+        Grant          $3,740,000, the floor, which is above the entitlement
+        Change         -$60,000
+
+      Kurrajong: $900,000, at entitlement
+        Students       100
+        Entitlement    $900,000
+          primary      100 × 1 × $9,000 = $900,000
+        Last year      $890,000, for an enrollment of 100
+        Baseline       $890,000 × 100 / 100 = $890,000
+        Floor          $890,000 - 100 × $150 = $875,000
+        Capped amount  $890,000 + 100 × $812.128 = $971,212.80
+        Grant          $900,000, the entitlement, to the nearest dollar
+        Change         +$10,000
+
+      Mulga Creek: $253,200, held at floor
+        Students       12
+        Entitlement    $258,000
+          primary      12 × 1 × $9,000 = $108,000
+          allowance    $150,000, in full up to 15 students
+        Last year      $255,000, for an enrollment of 12
+        Baseline       ($255,000 - $150,000) × 12 / 12 + $150,000 = $255,000
+        Floor          $255,000 - 12 × $150 = $253,200
+        Capped amount  $255,000 + 12 × $812.128 = $264,745.536
+        Limit          12 × $20,000 = $240,000
+        Grant          $253,200, the floor, which is above the limit
+        Change         -$1,800
+
+      Quandong Siding: $0, closed
+        Students   0
+        Last year  $205,000, for an enrollment of 6
+        Floor      $0, as the school has closed
+        Grant      $0, as the school has closed
+        Change     -$205,000
+
+      Wattle East: $3,269,299, capped
+        Students       371
+        Entitlement    $3,339,000
+          primary      371 × 1 × $9,000 = $3,339,000
+        Last year      $3,000,000, for an enrollment of 375
+        Baseline       $3,000,000 × 371 / 375 = $2,968,000
+        Floor          $2,968,000 - 371 × $150 = $2,912,350
+        Capped amount  $2,968,000 + 371 × $812.128 = $3,269,299.488
+        Grant          $3,269,299, the capped amount, to the nearest dollar
+        Change         +$269,299: -$32,000 for enrollment, +$301,299 for the transition
+
+      """
+  })
+}

@@ -34,6 +34,31 @@ test "a blank line may come before the byte order mark" with scenarios {
   })
 }
 
+test "a blank line may come before the byte order mark of a quoted header" with scenarios {
+  roll = "\n\u{feff}\"school\",last_year_grant,primary,allowance\nMulga Creek,238000,12,small\n"
+  with_tool(() => {
+    ran = run_on(policy_with(budget: `"236199.99"`), roll)
+    expect ran.exit_code == 1 and ran.stderr == ""
+    expect ran.stdout == """
+      The protected floors are unaffordable, so no grants are made.
+
+      Floors of 1 school     $236,200
+      Reserve set aside            $0
+      Budget              $236,199.99
+      Shortfall                 $0.01
+
+      Mulga Creek: a floor of $236,200
+        Students     12
+        Entitlement  $258,000
+          primary    12 × 1 × $9,000 = $108,000
+          allowance  $150,000, in full up to 15 students
+        Last year    $238,000
+        Floor        $238,000 - 12 × $150 = $236,200
+
+      """
+  })
+}
+
 test "a file with unseen characters and odd spaces gets the report of a clean one" with scenarios {
   rules = policy_with(budget: "5000000", loadings: `{"low_ses": 0.3}`)
   clean = """
@@ -58,6 +83,18 @@ test "a file with unseen characters and odd spaces gets the report of a clean on
       "Gumnut: $2,539,000, at entitlement",
     ]
     expect ran == run_on(rules, clean)
+  })
+}
+
+test "a space after a cell's closing quote is refused" with scenarios {
+  roll = """
+    school,last_year_grant,primary,allowance
+    Box,1700000,210,
+    "Mulga, Creek" ,238000,12,small
+    """
+  with_tool(() => {
+    expect run_on(policy_with(budget: "5000000"), roll)
+      == refused("schools.csv: line 3: there's text after a cell's closing quote")
   })
 }
 

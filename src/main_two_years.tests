@@ -170,6 +170,61 @@ test "a baseline's working has the allowances unless both are $0" with scenarios
   })
 }
 
+test "growth can lower the baseline of a school whose grant was mostly allowance" with scenarios {
+  roll = """
+    school,last_year_grant,last_year_students,primary,allowance
+    Mulga Creek,155000,15,30,small
+    Saltbush,150000,15,300,small
+    """
+  with_tool(() => {
+    ran = run_on(policy_with(budget: "3000000"), roll)
+    expect ran.exit_code == 0 and ran.stderr == ""
+    expect ran.stdout == """
+      Budget               $3,000,000
+      Grants to 2 schools  $3,000,000
+      Reserve                      $0
+        set aside                  $0
+        unspent                    $0
+
+      Cap on gains: $8,629.984 per student
+      Decimals needed to publish it: 3
+      The grants would overspend from a cap of $8,629.985.
+
+      Protected       0        $0 above entitlement
+      Capped          2  $112,105 below entitlement
+      At entitlement  0
+
+      A school gets its entitlement, or its capped amount if that is less, to the
+      nearest dollar (a half goes up). It gets its floor if that is more.
+
+      Mulga Creek: $411,005, capped
+        Students       30
+        Entitlement    $412,105.26… (exactly 7830000/19)
+          primary      30 × 1 × $9,000 = $270,000
+          allowance    $150,000 × (300 - 30) / (300 - 15) = $142,105.26…
+        Last year      $155,000, for an enrollment of 15
+        Baseline       ($155,000 - $150,000) × 30 / 15 + $142,105.26… = $152,105.26… (exactly 2890000/19)
+        Floor          $152,105.26… - 30 × $150 = $147,605.26…, raised to $147,606
+        Capped amount  $152,105.26… + 30 × $8,629.984 = $411,004.78…
+        Grant          $411,005, the capped amount, to the nearest dollar
+        Change         +$256,005: -$2,894.73… for enrollment, +$258,899.73… for the transition
+
+      Saltbush: $2,588,995, capped
+        Students       300
+        Entitlement    $2,700,000
+          primary      300 × 1 × $9,000 = $2,700,000
+          allowance    $0, as it ends at 300 students
+        Last year      $150,000, for an enrollment of 15
+        Baseline       ($150,000 - $150,000) × 300 / 15 + $0 = $0
+        Floor          $0 - 300 × $150 = -$45,000, raised to $0
+        Capped amount  $0 + 300 × $8,629.984 = $2,588,995.20
+        Grant          $2,588,995, the capped amount, to the nearest dollar
+        Change         +$2,438,995: -$150,000 for enrollment, +$2,588,995 for the transition
+
+      """
+  })
+}
+
 test "a cap below zero doesn't touch a new school" with scenarios {
   rows = """
     Acacia,0,0,100,0,small
@@ -303,5 +358,18 @@ test "a last year's grant of 0 is refused for a school with students in both yea
     expect run_on(two_year_policy, two_year_schools.replace(",1200000,", ",0.00,"))
       == refused("schools.csv: line 3: {message}")
     expect run_two_years("5000000", rows) == refused("schools.csv: line 4: {message}")
+  })
+}
+
+test "a file with several mistakes is refused for the first" with scenarios {
+  roll = """
+    school,last_year_grant,last_year_students,primary,allowance
+    Box,1700000,200,210,
+    Fig,0,20,25,tiny
+    Box,1700000,200,210,
+    """
+  with_tool(() => {
+    expect run_on(policy_with(budget: "5000000"), roll)
+      == refused(`schools.csv: line 3: the policy has no allowance "tiny"`)
   })
 }
