@@ -7,20 +7,21 @@ import ./allocation { Terms }
 import ./baseline
 import ./formula { Allowance, School }
 import ./fraction { Fraction }
+import ./heading { Heading }
 import ./numerals { dollars, exact_dollars, readable, whole_dollars }
 import ./position { Position }
 import ./publish { PublishedCap }
 import ./ratio { whole }
 
-table Reason   | label: Str       | words: Str {
-  protected    | "protected"      | "the floor, which is above the entitlement"
-  entitled     | "at entitlement" | "the entitlement, to the nearest dollar"
-  capped       | "capped"         | "the capped amount, to the nearest dollar"
-  cut_to_floor | "capped"         | "the floor, which is above the capped amount"
-  limited      | "limited"        | "the limit"
-  at_floor     | "held at floor"  | "the floor, which is above the limit"
-  new          | "new"            | "the entitlement, to the nearest dollar"
-  closed       | "closed"         | "as the school has closed"
+// What the Grant row says that the grant is.
+table Reason    | words: Str {
+  protected     | "the floor, which is above the entitlement"
+  entitled      | "the entitlement, to the nearest dollar"
+  capped        | "the capped amount, to the nearest dollar"
+  cut_to_floor  | "the floor, which is above the capped amount"
+  limited       | "the limit"
+  held_at_floor | "the floor, which is above the limit"
+  closed        | "as the school has closed"
 }
 
 // Says that the grant is what the school is due, under the cap if there is one.
@@ -33,72 +34,54 @@ spec fn is_due(grant: Integer, position: Position, cap: PublishedCap?) -> Bool {
     }
 }
 
-fn reason_for(grant: Integer, position: Position, cap: PublishedCap?) -> Reason {
-  proved require is_due(grant, position, cap)
+fn reason_for(heading: Heading, grant: Integer, position: Position, cap: PublishedCap?) -> Reason {
   spec paid = grant.value()
   spec entitlement = position.entitlement.value()
-  spec is_limited = position.is_held_to_limit(paid, cap?.value())
-  spec is_at_floor = position.is_held_to_floor(paid, cap?.value())
+  proved require is_due(grant, position, cap), heading.fits(position, paid, cap?.value())
 
   // The reason's words are true of the grant.
   claim match result {
     :protected => paid == position.floor.value() and not whole(paid).is_at_most(entitlement)
-    :entitled | :new => paid == entitlement.nearest()
+    :entitled => paid == entitlement.nearest()
     :closed => position.kind is :closed
     :capped => cap is some(chosen) and paid == position.moved_by(chosen.value()).nearest()
     :cut_to_floor => cap is some(chosen)
       and paid == position.floor.value()
       and not whole(paid).is_at_most(position.moved_by(chosen.value()))
     :limited => paid == position.grant_limit?.value()
-    :at_floor =>
+    :held_at_floor =>
       position.grant_limit is some(most) and paid == position.floor.value() and paid > most.value()
   }
 
-  // A school is told that it's limited just if it gets exactly its limit, and would have got more.
-  claim (result.label == "limited") == is_limited
-
-  // It's told that it's held at floor just if its floor is above its limit, and it would have got
-  // more without the limit.
-  claim (result.label == "held at floor")
+  // A school is told that it's held at floor just if its floor is above its limit, and it would
+  // have got more without the limit.
+  claim (heading.label == "held at floor")
     == (position.grant_limit is some(most)
       and position.floor.value() > most.value()
       and paid < position.due_without_limit(cap?.value()))
 
-  // A school is told that it's protected just if it gets more than the formula gives, and that it's
-  // capped just if it gets less and is neither of those.
-  claim (result.label == "protected") == (paid > entitlement.nearest())
-  claim (result.label == "capped")
-    == (paid < entitlement.nearest() and not is_limited and not is_at_floor)
-
   // The cap is only blamed for what it did: there is one, and the limit made no difference.
-  claim if result.label == "capped" {
+  claim if heading.label == "capped" {
     cap is not none
       and paid < entitlement.nearest()
       and paid == position.due_without_limit(cap?.value())
   }
 
-  // The others get just what the formula gives, and are told apart by their kind.
-  claim (result.label == "new") == (position.kind is :new)
-  claim (result.label == "closed") == (position.kind is :closed)
-  claim (result.label == "at entitlement")
-    == (position.kind is :continuing and paid == entitlement.nearest())
-
-  versus_entitlement = grant.compare(position.rounded_entitlement)
-  if versus_entitlement > 0 { return :protected }
-  if versus_entitlement == 0 {
-    return match position.kind {
-      :continuing => :entitled
-      :new => :new
-      :closed => :closed
+  match heading {
+    :protected => :protected
+    :at_entitlement | :new => :entitled
+    :closed => :closed
+    :limited => :limited
+    :held_at_floor => :held_at_floor
+    :capped => {
+      common = cap?.per_student() else panic("only a cap or a limit holds a school back")
+      if grant.compare(position.capped_amount(common).nearest()) > 0 {
+        :cut_to_floor
+      } else {
+        :capped
+      }
     }
   }
-
-  per_student = cap?.per_student()
-  if position.is_limited(grant, per_student) { return :limited }
-  if position.is_held_at_floor(grant, per_student) { return :at_floor }
-
-  common = per_student else panic("only a cap or a limit holds a school back")
-  if grant.compare(position.capped_amount(common).nearest()) > 0 { :cut_to_floor } else { :capped }
 }
 
 pub fn of_grant(
@@ -110,18 +93,20 @@ pub fn of_grant(
 ) -> Text {
   proved require terms.puts(school, position), is_due(grant, position, cap)
 
-  // The heading and the row for the grant give the amount, and the reason that's proved of it.
-  claim before section(heading, rows) {
-    any reason_for(grant_, position_, cap_) returned reason {
+  // The title and the row for the grant give the amount, with the heading and the reason that are
+  // proved of it.
+  claim before section(title, rows) {
+    any reason_for(heading, grant_, position_, cap_) returned reason {
       grant_ == grant
         and position_ == position
         and cap_ == cap
-        and heading == "{school.name}: {whole_dollars(grant)}, {reason.label}"
+        and title == "{school.name}: {whole_dollars(grant)}, {heading.label}"
         and any row in rows { row == ["Grant", "{whole_dollars(grant)}, {reason.words}"] }
     }
   }
 
-  reason = reason_for(grant, position, cap)
+  heading = Heading.of(grant, position, cap?.per_student())
+  reason = reason_for(heading, grant, position, cap)
   var rows = rows_up_to_floor(school, position, terms)
   if position.kind is :continuing and cap is some(chosen) {
     amount = position.capped_amount(chosen.per_student())
@@ -131,7 +116,7 @@ pub fn of_grant(
     ])
   }
 
-  if reason is :limited | :at_floor
+  if heading is :limited | :held_at_floor
       and terms.max_grant_per_student is some(max_grant)
       and position.grant_limit is some(limit) {
     rows.push(["Limit", limit_working(school.students, max_grant, limit)])
@@ -139,15 +124,15 @@ pub fn of_grant(
 
   rows.push(["Grant", "{whole_dollars(grant)}, {reason.words}"])
   rows.push(["Change", describe_change(school, position, Fraction.of(grant))])
-  section("{school.name}: {whole_dollars(grant)}, {reason.label}", rows)
+  section("{school.name}: {whole_dollars(grant)}, {heading.label}", rows)
 }
 
 // For when the floors are unaffordable, and there's no grant.
 pub fn of_floor(school: School, position: Position, terms: Terms) -> Text {
   proved require terms.puts(school, position)
 
-  heading = "{school.name}: a floor of {whole_dollars(position.floor)}"
-  section(heading, rows_up_to_floor(school, position, terms))
+  title = "{school.name}: a floor of {whole_dollars(position.floor)}"
+  section(title, rows_up_to_floor(school, position, terms))
 }
 
 fn rows_up_to_floor(school: School, position: Position, terms: Terms) -> List<List<Text>> {
@@ -244,8 +229,8 @@ fn signed_dollars(change: Fraction) -> Text {
   "{if change.sign() > 0 { "+" } else { "" }}{dollars(change)}"
 }
 
-fn section(heading: Str, rows: [List<Text>]) -> Text {
-  var text = "{printf.replace_control_chars(heading)}\n"
+fn section(title: Str, rows: [List<Text>]) -> Text {
+  var text = "{printf.replace_control_chars(title)}\n"
   for line in unicode.format_table(rows, []).lines() { text.add("  {line}\n") }
   text
 }

@@ -92,20 +92,6 @@ pub spec fn Position.due_without_limit(self, cap: Ratio?) -> Int {
   max(@floor.value(), min(rounded, @moved_by(common).nearest()))
 }
 
-// Says that a school that's paid this gets exactly its limit, and would have got more without it.
-pub spec fn Position.is_held_to_limit(self, paid: Int, cap: Ratio?) -> Bool {
-  @grant_limit is some(most) and paid == most.value() and paid < @due_without_limit(cap)
-}
-
-// Says that a school that's paid this gets just its floor, which is above its limit, and would have
-// got more without the limit.
-pub spec fn Position.is_held_to_floor(self, paid: Int, cap: Ratio?) -> Bool {
-  @grant_limit is some(most)
-    and paid == @floor.value()
-    and paid > most.value()
-    and paid < @due_without_limit(cap)
-}
-
 // Says that two schools have the same figures, however those are written.
 pub spec fn Position.is_like(self, other: Position) -> Bool {
   @kind == other.kind
@@ -133,31 +119,6 @@ pub fn Position.uncapped_grant(self) -> Integer {
   claim result.value() == @due_uncapped()
 
   larger(@floor, @limited_entitlement())
-}
-
-pub fn Position.is_limited(self, grant: Integer, cap: Fraction?) -> Bool {
-  proved require @floor.value() <= grant.value()
-  claim result == @is_held_to_limit(grant.value(), cap?.value())
-
-  most = @grant_limit else return false
-  grant.compare(most) == 0 and @would_get_more_without_limit(grant, cap)
-}
-
-pub fn Position.is_held_at_floor(self, grant: Integer, cap: Fraction?) -> Bool {
-  proved require @floor.value() <= grant.value()
-  claim result == @is_held_to_floor(grant.value(), cap?.value())
-
-  most = @grant_limit else return false
-  grant.compare(@floor) == 0
-    and grant.compare(most) > 0
-    and @would_get_more_without_limit(grant, cap)
-}
-
-fn Position.would_get_more_without_limit(self, grant: Integer, cap: Fraction?) -> Bool {
-  if grant.compare(@rounded_entitlement) >= 0 { return false }
-
-  common = cap else return true
-  grant.compare(@capped_amount(common).nearest()) < 0
 }
 
 fn Position.limited_entitlement(self) -> read Integer {

@@ -4,7 +4,7 @@ import unicode
 import ./allocation { Allocation, Cap, Shortfall, Terms, sum }
 import ./numerals { dollars, dollars_from_cents, exact_dollars, whole_dollars }
 import ./position { Position }
-import ./transfers { Transfers }
+import ./transfers { Tally }
 
 const grant_rule = """
   A school gets its entitlement, or its capped amount if that is less, to the
@@ -55,11 +55,11 @@ pub fn of_shortfall(shortfall: Shortfall, positions: [Position], terms: Terms) -
   "The protected floors are unaffordable, so no grants are made.\n\n{accounts}"
 }
 
-fn describe_rule(terms: Terms, moved: Transfers) -> Text {
+fn describe_rule(terms: Terms, moved: [Tally]) -> Text {
   max_grant = terms.max_grant_per_student else return grant_rule
   var text =
     "{grant_rule}A limited school gets {dollars(max_grant)} per student instead, rounded down.\n"
-  if moved.at_floor > 0 {
+  if moved.any(tally => tally.heading is :held_at_floor and tally.schools > 0) {
     text.add("A school that is held at floor gets its floor, as that is above its limit.\n")
   }
 
@@ -85,42 +85,28 @@ fn describe_cap(cap: Cap?, terms: Terms) -> Text {
   text
 }
 
-fn describe_transfers(moved: Transfers) -> Text {
-  Transfers {
-    protected,
-    above,
-    capped,
-    below,
-    limited,
-    held_back,
-    at_floor,
-    held_back_at_floor,
-    at_entitlement,
-    new,
-    closed,
-  } = moved
+fn describe_transfers(moved: [Tally]) -> Text {
+  var rows = List<List<Text>>()
+  for tally in moved {
+    is_always_listed = tally.heading is :protected | :capped | :at_entitlement
+    if tally.schools == 0 and not is_always_listed { continue }
 
-  var rows: List<List<Text>> = [
-    ["Protected", protected.with_commas(), "{whole_dollars(above)} above entitlement"],
-    ["Capped", capped.with_commas(), "{whole_dollars(below)} below entitlement"],
-  ]
+    var row: List<Text> = [capitalized(tally.heading.label), tally.schools.with_commas()]
+    match tally.heading.side {
+      :above => row.push("{whole_dollars(tally.gap)} above entitlement")
+      :below => row.push("{whole_dollars(tally.gap)} below entitlement")
+      :level => {}
+    }
 
-  if limited > 0 {
-    rows.push(["Limited", limited.with_commas(), "{whole_dollars(held_back)} below entitlement"])
+    rows.push(row)
   }
 
-  if at_floor > 0 {
-    rows.push([
-      "Held at floor",
-      at_floor.with_commas(),
-      "{whole_dollars(held_back_at_floor)} below entitlement",
-    ])
-  }
-
-  rows.push(["At entitlement", at_entitlement.with_commas()])
-  if new > 0 { rows.push(["New", new.with_commas()]) }
-  if closed > 0 { rows.push(["Closed", closed.with_commas()]) }
   unicode.format_table(rows, [:left, :right, :right])
+}
+
+fn capitalized(label: Str) -> Text {
+  initial = label.first_bytes(1)
+  initial.upper_ascii() + label.trim_prefix(initial)
 }
 
 fn amounts(rows: [List<Text>]) -> Text { unicode.format_table(rows, [:left, :right]) }
