@@ -21,8 +21,8 @@ pub data Terms {
 // what couldn't be spent. There's no cap if the budget pays for every grant without one.
 pub data Allocation { grants: List<Integer>, reserve_cents: Integer, cap: Cap? }
 
-// `limit` is the lowest cap that's unaffordable.
-pub data Cap { published: PublishedCap, limit: Fraction }
+// `threshold` is the lowest cap that's unaffordable.
+pub data Cap { published: PublishedCap, threshold: Fraction }
 
 pub data Shortfall { cents: Integer }
 
@@ -90,7 +90,7 @@ pub fn allocate(positions: [Position], terms: Terms) -> Allocation {
   // No cap spends more of the budget, and none with fewer decimals spends as much.
   claim if succeeds and result.cap is some(chosen) {
     every other: Fraction {
-      if chosen.limit.value().is_at_most(other.value()) {
+      if chosen.threshold.value().is_at_most(other.value()) {
         100 * cost_under(positions, other.value()) > spendable
       } else {
         cost_under(positions, other.value()) <= result.total()
@@ -166,24 +166,24 @@ pub fn allocate(positions: [Position], terms: Terms) -> Allocation {
     return uncapped_allocation
   }
 
-  limit = cap.find_limit(positions, available, lowest_cap)
-  published = publish.shortest_cap(positions, limit)
+  threshold = cap.find_threshold(positions, available, lowest_cap)
+  published = publish.shortest_cap(positions, threshold)
   per_student = published.per_student()
   grants = positions.map(position => position.grant_under(per_student))
   proof grants_add_up_to_cost(positions, grants, published.value())
 
-  // The limit divides the caps that overspend from those that spend no more than these grants.
+  // The threshold divides the caps that overspend from those that spend no more than these grants.
   prove every other: Fraction {
-    if limit.cap.value().is_at_most(other.value()) {
+    if threshold.cap.value().is_at_most(other.value()) {
       cost_under(positions, other.value()) > available.value()
     } else {
-      cost_under(positions, other.value()) <= limit.cost_below.value()
+      cost_under(positions, other.value()) <= threshold.cost_below.value()
     }
   } by {
-    cap.cost_keeps_order(positions, limit.cap.value(), other.value())
+    cap.cost_keeps_order(positions, threshold.cap.value(), other.value())
   }
 
-  allocation = settle(grants, Cap { published, limit: limit.cap }, terms)
+  allocation = settle(grants, Cap { published, threshold: threshold.cap }, terms)
   proof one_rule_pays_likes_alike(allocation, positions, terms)
   allocation
 }

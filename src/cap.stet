@@ -29,23 +29,27 @@ pub fn cost(positions: [Position], cap: Fraction) -> Integer {
   total
 }
 
-// The lowest cap that's unaffordable, and what the caps just below it cost. `below` is one of
-// those, which shows that there's room for a decimal between the two.
-pub data Limit { cap: Fraction, cost_below: Integer, below: Fraction }
+// The threshold is the lowest cap that's unaffordable. This also has what the caps just below it
+// cost, and `below` is one of those, which shows that there's room for a decimal between the two.
+pub data Threshold { cap: Fraction, cost_below: Integer, below: Fraction }
 
-pub spec fn is_limit(limit: Limit, positions: [Position], available: Int) -> Bool {
-  spent = limit.cost_below.value()
-  spent <= available < cost_under(positions, limit.cap.value()) <= spent + positions.size
-    and cost_under(positions, limit.below.value()) == spent
+pub spec fn is_threshold(threshold: Threshold, positions: [Position], available: Int) -> Bool {
+  spent = threshold.cost_below.value()
+  spent <= available < cost_under(positions, threshold.cap.value()) <= spent + positions.size
+    and cost_under(positions, threshold.below.value()) == spent
     and every cap: Fraction {
-      limit.cap.value().is_at_most(cap.value()) or cost_under(positions, cap.value()) <= spent
+      threshold.cap.value().is_at_most(cap.value()) or cost_under(positions, cap.value()) <= spent
     }
 }
 
-pub fn find_limit(positions: [Position], available: Integer, affordable_cap: Fraction) -> Limit {
+pub fn find_threshold(
+  positions: [Position],
+  available: Integer,
+  affordable_cap: Fraction,
+) -> Threshold {
   proved require cost_under(positions, affordable_cap.value()) <= available.value()
   proved require available.value() < cost_uncapped(positions)
-  claim is_limit(result, positions, available.value())
+  claim is_threshold(result, positions, available.value())
   claim terminates
   claim never panics except ["deep recursion"]
 
@@ -58,15 +62,15 @@ pub fn find_limit(positions: [Position], available: Integer, affordable_cap: Fra
 
     rise = next_rise(positions, low) else panic("the uncapped grants are unaffordable")
     if cost(positions, rise).compare(available) > 0 {
-      proof cost_holds_below_limit(positions, low.value(), rise.value(), rise.value())
+      proof cost_holds_below_rise(positions, low.value(), rise.value(), rise.value())
       prove every cap: Fraction {
         rise.value().is_at_most(cap.value())
           or cost_under(positions, cap.value()) <= cost_under(positions, low.value())
       } by {
-        cost_holds_below_limit(positions, low.value(), rise.value(), cap.value())
+        cost_holds_below_rise(positions, low.value(), rise.value(), cap.value())
       }
 
-      return Limit { cap: rise, cost_below: cost(positions, low), below: low }
+      return Threshold { cap: rise, cost_below: cost(positions, low), below: low }
     }
 
     // Taking one step at a time would get there too, but only after a step for each dollar.
@@ -137,11 +141,11 @@ fn next_rise(positions: [Position], cap: Fraction) -> Fraction? {
     rise = position.next_rise(cap) else continue
     if lowest is some(so_far) {
       if not rise.is_below(so_far) {
-        proof position.holds_below_limit(cap.value(), rise.value(), so_far.value())
+        proof position.holds_below_rise(cap.value(), rise.value(), so_far.value())
         continue
       }
 
-      proof cost_holds_below_limit(positions[..at], cap.value(), so_far.value(), rise.value())
+      proof cost_holds_below_rise(positions[..at], cap.value(), so_far.value(), rise.value())
     }
 
     lowest = rise
@@ -171,21 +175,21 @@ proof fn one_rise_costs_more(positions: [Position], cap: Ratio, rise: Ratio) {
   }
 }
 
-spec fn all_hold_until(positions: [Position], cap: Ratio, limit: Ratio) -> Bool {
-  every position in positions { position.holds_until(cap, limit) }
+spec fn all_hold_until(positions: [Position], cap: Ratio, rise: Ratio) -> Bool {
+  every position in positions { position.holds_until(cap, rise) }
 }
 
-proof fn cost_holds_below_limit(positions: [Position], cap: Ratio, limit: Ratio, lower: Ratio) {
-  require all_hold_until(positions, cap, limit)
-  claim if lower.is_at_most(limit) { all_hold_until(positions, cap, lower) }
-  claim if lower.is_at_most(limit) {
+proof fn cost_holds_below_rise(positions: [Position], cap: Ratio, rise: Ratio, lower: Ratio) {
+  require all_hold_until(positions, cap, rise)
+  claim if lower.is_at_most(rise) { all_hold_until(positions, cap, lower) }
+  claim if lower.is_at_most(rise) {
     cost_under(positions, lower)
-      <= cost_under(positions, cap) + if limit.is_at_most(lower) { positions.size } else { 0 }
+      <= cost_under(positions, cap) + if rise.is_at_most(lower) { positions.size } else { 0 }
   }
 
-  if lower.is_at_most(limit) and positions.last() is some(last) {
-    last.holds_below_limit(cap, limit, lower)
-    cost_holds_below_limit(positions[..positions.size - 1], cap, limit, lower)
+  if lower.is_at_most(rise) and positions.last() is some(last) {
+    last.holds_below_rise(cap, rise, lower)
+    cost_holds_below_rise(positions[..positions.size - 1], cap, rise, lower)
   }
 }
 

@@ -128,10 +128,10 @@ fn Position.limited_entitlement(self) -> read Integer {
   @rounded_entitlement
 }
 
-// Says that the school's grant under `cap` doesn't rise before `limit`, or by more than a dollar at
-// it.
-pub spec fn Position.holds_until(self, cap: Ratio, limit: Ratio) -> Bool {
-  @due_under(cap) == @due_uncapped() or @moved_by(limit).is_at_most(half_below(@due_under(cap) + 1))
+// Says that the school's grant under `cap` stays the same until the cap reaches `rise`, and then
+// goes up by a dollar at most.
+pub spec fn Position.holds_until(self, cap: Ratio, rise: Ratio) -> Bool {
+  @due_under(cap) == @due_uncapped() or @moved_by(rise).is_at_most(half_below(@due_under(cap) + 1))
 }
 
 // Returns the lowest cap that pays the school more than `cap` does, or none if no cap would.
@@ -173,16 +173,16 @@ pub proof fn Position.higher_cap_never_pays_less(self, low: Ratio, high: Ratio) 
   ratio.nearest_keeps_order(@moved_by(low), @moved_by(high))
 }
 
-pub proof fn Position.holds_below_limit(self, cap: Ratio, limit: Ratio, lower: Ratio) {
-  require @holds_until(cap, limit), lower.is_at_most(limit)
+pub proof fn Position.holds_below_rise(self, cap: Ratio, rise: Ratio, lower: Ratio) {
+  require @holds_until(cap, rise), lower.is_at_most(rise)
   claim @holds_until(cap, lower)
-  claim @due_under(lower) <= @due_under(cap) + if limit.is_at_most(lower) { 1 } else { 0 }
+  claim @due_under(lower) <= @due_under(cap) + if rise.is_at_most(lower) { 1 } else { 0 }
 
   if @kind is :continuing {
     next = @due_under(cap) + 1
-    @move_keeps_order(lower, limit)  // The lower cap moves the school no further.
-    @move_keeps_order(limit, lower)
-    ratio.order_is_transitive(@moved_by(limit), half_below(next), @moved_by(lower))
+    @move_keeps_order(lower, rise)  // The lower cap moves the school no further.
+    @move_keeps_order(rise, lower)
+    ratio.order_is_transitive(@moved_by(rise), half_below(next), @moved_by(lower))
     ratio.nearest_reaches(@moved_by(lower), next + 1)
   }
 }

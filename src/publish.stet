@@ -1,7 +1,7 @@
 // Chooses the cap to publish: the shortest decimal that pays out all that the budget can.
 
 import big { Integer }
-import ./cap { Limit, cost, cost_under, is_limit }
+import ./cap { Threshold, cost, cost_under, is_threshold }
 import ./fraction { Fraction }
 import ./numerals
 import ./position { Position }
@@ -45,19 +45,20 @@ pub spec fn PublishedCap.is_highest(self, positions: [Position], total: Int) -> 
   }
 }
 
-pub fn shortest_cap(positions: [Position], limit: Limit) -> PublishedCap {
-  spec spent = limit.cost_below.value()
-  proved require is_limit(limit, positions, spent)
+pub fn shortest_cap(positions: [Position], threshold: Threshold) -> PublishedCap {
+  spec spent = threshold.cost_below.value()
+  proved require is_threshold(threshold, positions, spent)
   claim cost_under(positions, result.value()) == spent
   claim every fewer in 0..result.places { is_too_few(fewer, positions, spent) }
   claim result.is_highest(positions, spent)
   claim terminates
   claim never panics except ["deep recursion"]
 
-  // The caps that cost this much are a range that ends at the limit, so enough places reach into
-  // it.
-  spec enough = limit.cap.bottom.magnitude.bit_length() + limit.below.bottom.magnitude.bit_length()
-  proof bits_are_enough_places(limit.cap.bottom, limit.below.bottom)
+  // The caps that cost this much are a range that ends at the threshold, so enough places reach
+  // into it.
+  spec enough =
+    threshold.cap.bottom.magnitude.bit_length() + threshold.below.bottom.magnitude.bit_length()
+  proof bits_are_enough_places(threshold.cap.bottom, threshold.below.bottom)
   var places: Places = 0
   loop {
     invariant places <= enough
@@ -66,17 +67,19 @@ pub fn shortest_cap(positions: [Position], limit: Limit) -> PublishedCap {
     // Every shorter cap has been ruled out.
     invariant every fewer in 0..places { is_too_few(fewer, positions, spent) }
 
-    candidate = just_below(limit.cap, places)
+    candidate = just_below(threshold.cap, places)
     prove every units: Integer {
       if units.value() > candidate.units.value() {
         cost_under(positions, decimal(units.value(), places)) > spent
       }
     } by {
-      // Any higher one has reached the limit, and pays too much.
-      cap.cost_keeps_order(positions, limit.cap.value(), decimal(units.value(), places))
+      // Any higher one has reached the threshold, and pays too much.
+      cap.cost_keeps_order(positions, threshold.cap.value(), decimal(units.value(), places))
     }
 
-    if cost(positions, candidate.per_student()).compare(limit.cost_below) == 0 { return candidate }
+    if cost(positions, candidate.per_student()).compare(threshold.cost_below) == 0 {
+      return candidate
+    }
 
     prove every units: Integer {
       cost_under(positions, decimal(units.value(), places)) != spent
@@ -89,12 +92,12 @@ pub fn shortest_cap(positions: [Position], limit: Limit) -> PublishedCap {
     prove places < enough by {
       if places == enough {
         fine_step_stays_above(
-          limit.below.value(),
-          limit.cap.value(),
+          threshold.below.value(),
+          threshold.cap.value(),
           candidate.units.value(),
           big.power(10, places),
         )
-        cap.cost_keeps_order(positions, limit.below.value(), candidate.value())
+        cap.cost_keeps_order(positions, threshold.below.value(), candidate.value())
       }
     }
 
@@ -102,17 +105,17 @@ pub fn shortest_cap(positions: [Position], limit: Limit) -> PublishedCap {
   }
 }
 
-// Returns the highest cap with this many places that's less than `limit`.
-fn just_below(limit: Fraction, places: Places) -> PublishedCap {
-  claim result.places == places and not limit.value().is_at_most(result.value())
-  claim limit.value().is_at_most(decimal(result.units.value() + 1, places))
+// Returns the highest cap with this many places that's less than `threshold`.
+fn just_below(threshold: Fraction, places: Places) -> PublishedCap {
+  claim result.places == places and not threshold.value().is_at_most(result.value())
+  claim threshold.value().is_at_most(decimal(result.units.value() + 1, places))
   claim every units: Integer {
     decimal(units.value(), places).is_at_most(result.value())
-      or limit.value().is_at_most(decimal(units.value(), places))
+      or threshold.value().is_at_most(decimal(units.value(), places))
   }
 
   scale = Fraction.of(Integer.from_int(10).pow(places))
-  PublishedCap { units: limit.mul(scale).ceiling().sub_int(1), places }
+  PublishedCap { units: threshold.mul(scale).ceiling().sub_int(1), places }
 }
 
 // Two different fractions are at least 1 / (the product of their bottoms) apart.

@@ -2,8 +2,9 @@ import ./examples { number, position }
 
 // Returns the cap's units and places.
 fn published(positions: [Position], available: Int) -> (Int?, Int) {
-  limit = cap.find_limit(positions, Integer.from_int(available), affordable_cap: number("-10"))
-  shortest = shortest_cap(positions, limit)
+  threshold =
+    cap.find_threshold(positions, Integer.from_int(available), affordable_cap: number("-10"))
+  shortest = shortest_cap(positions, threshold)
   (shortest.units.to_int(), shortest.places)
 }
 
@@ -26,7 +27,7 @@ test "of the shortest caps, the highest is published" {
   expect published([position("0.1", last_year: "20", entitlement: "500")], 19) == (-6, 0)
 }
 
-test "the limit itself is never published" {
+test "the threshold itself is never published" {
   // At a cap of 10, the grant would round up from $10.50.
   school = position("1", last_year: "0.50", entitlement: "500")
   expect published([school], 10) == (9, 0)

@@ -74,10 +74,10 @@ fn describe_cap(cap: Cap?, terms: Terms) -> Text {
   chosen =
     cap else return "Cap on gains: none, as the budget pays for every entitlement and floor\n"
 
-  limit = exact_dollars(chosen.limit, places: chosen.published.places + 3)
+  threshold = exact_dollars(chosen.threshold, places: chosen.published.places + 3)
   var text = "Cap on gains: {chosen.published} per student\n"
   text.add("Decimals needed to publish it: {chosen.published.places}\n")
-  text.add("The grants would overspend from a cap of {limit}.\n")
+  text.add("The grants would overspend from a cap of {threshold}.\n")
   if chosen.published.units.sign() < 0 {
     text.add("The cap is below zero, so it is a common cut that stops at each floor.\n")
   }

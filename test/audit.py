@@ -383,8 +383,8 @@ def audit(schools, budget):
     assert len(cap_text.partition(".")[2]) == places
     assert grants == [school.grant(cap) for school in schools]
 
-    [limit] = map(number, found(r"The grants would overspend from a cap of (.*)\."))
-    assert cost(limit) > spendable and cost(limit - Fraction(1, 10**40)) == sum(grants)
+    [threshold] = map(number, found(r"The grants would overspend from a cap of (.*)\."))
+    assert cost(threshold) > spendable and cost(threshold - Fraction(1, 10**40)) == sum(grants)
     assert cost(cap + Fraction(1, 10**places)) > spendable
     if places > 0:
         scale = 10 ** (places - 1)
