@@ -289,16 +289,22 @@ fn read_school(row: Row, rules: Policy) -> School {
     last_year_students,
   }
 
-  if school.kind() is :new and school.last_year_grant.sign() != 0 {
-    fail refusal(row, "the school had no students last year, so its {grant_column} has to be 0")
-  }
+  check_last_year(school, row)
+  school
+}
 
-  had_students = last_year_students?.sign() == 1
-  if school.kind() is :continuing and had_students and school.last_year_grant.sign() == 0 {
+fn check_last_year(school: School, row: Row) {
+  claim succeeds == agrees_on_last_year(school)
+
+  earlier = school.last_year_students else return
+  (had_students, had_grant) = (earlier.sign() > 0, school.last_year_grant.sign() > 0)
+  if school.kind() is :closed or had_students == had_grant { return }
+
+  if had_students {
     fail refusal(row, "the school had students last year, so its {grant_column} can't be 0")
   }
 
-  school
+  fail refusal(row, "the school had no students last year, so its {grant_column} has to be 0")
 }
 
 // Figures can't show what is a total, since one of two identical schools is the sum of the rest.
