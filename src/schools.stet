@@ -1,46 +1,12 @@
-// Reads the schools file, which is CSV with a row for each school.
+// Says what makes a row of the schools file a school, and which columns the file needs.
 
-import csv
 import unicode
 import ./formula { Allowance, Group, School }
 import ./fraction { Fraction, Quantity }
 import ./numerals
 import ./policy { Policy, allowance_column, grant_column, last_year_students_column, name_column }
+import ./sheet { Header, Row, Sheet, have_distinct_columns }
 import ./spacing
-
-pub data BadSchools { line: Int, message: Text }
-
-// The cells that start on one line of the file, beside the names of their columns.
-type Row { line: Size, names: [Text], cells: [Text] }
-  claim @cells.size == @names.size
-  claim every at, name in @names {
-    if spacing.is_blank(name) { spacing.is_blank(@cells[at]) }
-  }
-
-// A cell under a blank name may hold students who would go unfunded, so it's refused.
-fn Row.new(line: Size, names: [Text], cells: [Text]) -> Row {
-  if cells.size != names.size { fail csv.ParseError { line, kind: :wrong_cell_count } }
-
-  for at, text in cells {
-    if spacing.is_blank(names[at]) and not spacing.is_blank(text) {
-      fail BadSchools {
-        line: line + cells[..at].join("").count("\n"),  // Earlier cells may have line breaks.
-        message: "\"{spacing.trim(text)}\" is in column {at + 1}, but that column has no name",
-      }
-    }
-  }
-
-  Row { line, names, cells }
-}
-
-fn Row.get(self, column: Str) -> Str? {
-  claim (result is not none) == @names.has(column)
-  claim if result is some(text) {
-    any at, name in @names { name == column and text == @cells[at] }
-  }
-
-  @cells[try @names.find_where(name => name == column)]
-}
 
 // Says that the school has a group for each of the policy's weights, and that its students are
 // those who are enrolled, each counted once.
@@ -80,24 +46,6 @@ pub fn read(text: Str, rules: Policy) -> List<School> {
     }
   }
 
-  claim if succeeds { last read_rows returned rows and result == rows }
-
-  // Any text is either read or refused.
-  claim terminates
-  claim never panics except ["deep recursion", numerals.common_factor]
-
-  read_rows(text, rules) catch csv.ParseError(e) {
-    fail BadSchools { line: e.line, message: "{e.kind.message()}" }
-  }
-}
-
-fn read_rows(text: Str, rules: Policy) -> List<School> {
-  claim if succeeds {
-    every school in result {
-      is_weighted_by(school, rules) and agrees_on_last_year(school)
-    }
-  }
-
   // No school that was read is dropped, and none is funded twice.
   claim if succeeds { result.size == read_school.calls.size }
   claim if succeeds {
@@ -106,73 +54,44 @@ fn read_rows(text: Str, rules: Policy) -> List<School> {
 
   claim if succeeds { have_distinct_names(result) }
 
-  unmarked = without_late_byte_order_mark(text)
+  // Any text is either read or refused.
+  claim terminates
+  claim never panics except ["deep recursion", numerals.common_factor]
 
-  // A named reader would take a blank row for the header, and refuse one of another length.
-  var reader = csv.reader(unmarked, ',')
-  (header_line, names) = read_header(edit reader)
-  check_header(Row { line: header_line, names, cells: names }, rules)
+  file = Sheet(text)
+  var reader = file.reader()
+  check_columns(reader.header, rules)
 
   var schools = List<School>(), first_lines = Map<Text, Int>()
   while reader.next() {
     invariant every school in schools { first_lines.has(unicode.name_key(school.name)) }
 
-    if are_blank(reader.row) { continue }
-
-    row = Row(reader.line, names, reader.row)
-    check_is_one_row(row)
+    row = reader.row()
     school = read_school(row, rules)
     key = unicode.name_key(school.name)
     if first_lines.get(key) is some(line) {
-      fail refusal(row, "\"{school.name}\" is already on line {line}")
+      fail row.refusal("\"{school.name}\" is already on line {line}")
     }
 
-    first_lines[key] = reader.line
+    first_lines[key] = row.line
     schools.push(school)
   }
 
   schools
 }
 
-// The reader only skips a byte order mark that comes first. If a blank row or column has been put
-// before it, it would be taken for text outside the first name's quotes.
-fn without_late_byte_order_mark(text: Str) -> Text {
-  (margin, rest) = unicode.split_prefix_where(
-    text,
-    character => character is ',' | '"' or spacing.is_padding(character),
-  )
-  margin.replace("\n\u{feff}\"", "\n\"").replace(",\u{feff}\"", ",\"") + rest
-}
-
-// A spreadsheet saves an empty row as commas.
-fn are_blank(cells: [Text]) -> Bool { cells.all(text => spacing.is_blank(text)) }
-
-// Returns the line and the names of the first row that isn't blank. A blank file has no columns.
-fn read_header(edit reader: csv.Reader) -> (Size, List<Text>) {
-  while reader.next() {
-    if not are_blank(reader.row) {
-      return (reader.line, reader.row.map(name => "{spacing.trim(name)}"))
-    }
-  }
-
-  (1, [])
-}
-
-spec fn has_columns(names: [Text], rules: Policy) -> Bool {
-  names.has(name_column)
-    and names.has(grant_column)
-    and (every column, _ in rules.enrollment_weights { names.has(column) })
-    and every column, _ in rules.loading_weights { names.has(column) }
+spec fn has_columns(columns: [Text], rules: Policy) -> Bool {
+  columns.has(name_column)
+    and columns.has(grant_column)
+    and (every column, _ in rules.enrollment_weights { columns.has(column) })
+    and every column, _ in rules.loading_weights { columns.has(column) }
 }
 
 // Says that each column that has a name is one that a school is read from, and isn't hidden by an
 // earlier one of the same name.
-spec fn has_no_unread_column(names: [Text], rules: Policy) -> Bool {
-  repeats_no_name(names) and every name in names { spacing.is_blank(name) or is_read(name, rules) }
-}
-
-spec fn repeats_no_name(names: [Text]) -> Bool {
-  every at, name in names { spacing.is_blank(name) or not names[..at].has(name) }
+spec fn has_no_unread_column(columns: [Text], rules: Policy) -> Bool {
+  have_distinct_columns(columns)
+    and every column in columns { spacing.is_blank(column) or is_read(column, rules) }
 }
 
 spec fn is_read(column: Str, rules: Policy) -> Bool {
@@ -185,46 +104,23 @@ spec fn is_read(column: Str, rules: Policy) -> Bool {
 }
 
 // A column that the policy doesn't know may hold students who would go unfunded, so it's refused.
-fn check_header(header: Row, rules: Policy) {
-  claim if succeeds { has_columns(header.names, rules) }
-  claim if succeeds { has_no_unread_column(header.names, rules) }
-
-  check_names_differ(header)
+fn check_columns(header: Header, rules: Policy) {
+  claim if succeeds { has_columns(header.columns, rules) }
+  claim if succeeds { has_no_unread_column(header.columns, rules) }
 
   var needed: List<Text> = [name_column, grant_column]
   needed.append(rules.weighted_columns())
   if not rules.allowances.is_empty() { needed.push(allowance_column) }
 
   for name in needed {
-    if not header.names.has(name) { fail refusal(header, "the column \"{name}\" is missing") }
+    if not header.columns.has(name) { fail header.refusal("the column \"{name}\" is missing") }
   }
 
-  for name in header.names {
+  for name in header.columns {
     is_optional = name == allowance_column or name == last_year_students_column
     if not spacing.is_blank(name) and not needed.has(name) and not is_optional {
-      fail refusal(header, "the policy has no weight for the column \"{name}\"")
+      fail header.refusal("the policy has no weight for the column \"{name}\"")
     }
-  }
-}
-
-fn check_names_differ(header: Row) {
-  claim if succeeds { repeats_no_name(header.names) }
-
-  var seen = Set<Text>()
-  for name in header.names {
-    if not seen.add(name) and not spacing.is_blank(name) {
-      fail csv.ParseError { line: header.line, kind: :duplicate_column }
-    }
-  }
-}
-
-// Two stray quotes make one cell of all that's between them, which may be other schools' rows.
-fn check_is_one_row(row: Row) {
-  if row.cells.any(each_cell => each_cell.has('\n') and each_cell.has(',')) {
-    fail refusal(
-      row,
-      "a quoted cell has a comma and a line break, so a stray quote may have joined two rows",
-    )
   }
 }
 
@@ -234,7 +130,7 @@ spec fn is_in_cell(number: Fraction, row: Row, column: Str) -> Bool {
 }
 
 fn read_school(row: Row, rules: Policy) -> School {
-  proved require has_columns(row.names, rules), has_no_unread_column(row.names, rules)
+  proved require has_columns(row.columns, rules), has_no_unread_column(row.columns, rules)
   claim if succeeds { is_weighted_by(result, rules) }
 
   // Each figure comes from the column that has its name.
@@ -247,7 +143,7 @@ fn read_school(row: Row, rules: Policy) -> School {
     if result.last_year_students is some(earlier) {
       is_in_cell(earlier, row, last_year_students_column)
     } else {
-      not row.names.has(last_year_students_column)
+      not row.columns.has(last_year_students_column)
     }
   }
 
@@ -263,21 +159,21 @@ fn read_school(row: Row, rules: Policy) -> School {
   claim if succeeds { agrees_on_last_year(result) }
 
   name = spacing.tidy(cell(row, name_column))
-  if name.is_empty() { fail refusal(row, "the school has no name") }
+  if name.is_empty() { fail row.refusal("the school has no name") }
   if is_named_as_total(name) {
-    fail refusal(row, "the row \"{name}\" looks like a total, not a school")
+    fail row.refusal("the row \"{name}\" looks like a total, not a school")
   }
 
   enrolled = read_groups(row, rules.enrollment_weights)
   students = formula.students_in(enrolled)
   last_year_students = read_last_year_students(row)
   if not formula.has_students(students, last_year_students) {
-    fail refusal(row, "the school has no students")
+    fail row.refusal("the school has no students")
   }
 
   loaded = read_groups(row, rules.loading_weights)
   if loaded.first_where(group => students.is_below(group.students)) is some(group) {
-    fail refusal(row, "{group.name} is more than the school's {students} students")
+    fail row.refusal("{group.name} is more than the school's {students} students")
   }
 
   school = School {
@@ -301,10 +197,10 @@ fn check_last_year(school: School, row: Row) {
   if school.kind() is :closed or had_students == had_grant { return }
 
   if had_students {
-    fail refusal(row, "the school had students last year, so its {grant_column} can't be 0")
+    fail row.refusal("the school had students last year, so its {grant_column} can't be 0")
   }
 
-  fail refusal(row, "the school had no students last year, so its {grant_column} has to be 0")
+  fail row.refusal("the school had no students last year, so its {grant_column} has to be 0")
 }
 
 // Figures can't show what is a total, since one of two identical schools is the sum of the rest.
@@ -332,7 +228,7 @@ fn read_allowance(row: Row, rules: Policy) -> Allowance? {
   name = spacing.trim(try row.get(allowance_column))
   if name.is_empty() { return none }
 
-  rules.allowances.get(name) else fail refusal(row, "the policy has no allowance \"{name}\"")
+  rules.allowances.get(name) else fail row.refusal("the policy has no allowance \"{name}\"")
 }
 
 fn read_quantity(row: Row, column: Str) -> Quantity {
@@ -341,8 +237,8 @@ fn read_quantity(row: Row, column: Str) -> Quantity {
 
   text = cell(row, column)
   number = numerals.read(text)
-    else fail refusal(row, "{column} must be a plain number, such as 1234.5, not \"{text}\"")
-  Quantity.of(number) else fail refusal(row, "{column} can't be negative")
+    else fail row.refusal("{column} must be a plain number, such as 1234.5, not \"{text}\"")
+  Quantity.of(number) else fail row.refusal("{column} can't be negative")
 }
 
 fn cell(row: Row, column: Str) -> Text {
@@ -350,8 +246,6 @@ fn cell(row: Row, column: Str) -> Text {
 
   spacing.trim(row.get(column) else panic("the header was checked"))
 }
-
-fn refusal(row: Row, take message: Text) -> BadSchools { BadSchools { line: row.line, message } }
 
 // Two rows that count the same students, and have the same grant and allowance, are like schools.
 pub proof fn same_figures_make_like_schools(a: School, b: School, rules: Policy) {

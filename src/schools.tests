@@ -1,12 +1,14 @@
+import csv
 import sim
 import ./examples { any_of, any_padding, number, policy_text, space_runs, unseen_runs }
+import ./sheet { BadLine }
 
 const header = "school,last_year_grant,primary,secondary,low_ses,allowance\n"
 
 fn read_example(text: Str) -> List<School> { read(text, policy.read(policy_text)) }
 
 fn why_refused(text: Str) -> Text {
-  _ = read_example(text) catch BadSchools(bad) { return "{bad.line}: {bad.message}" }
+  _ = read_example(text) catch BadLine(bad) { return "{bad.line}: {bad.message}" }
   "accepted"
 }
 
@@ -53,7 +55,7 @@ test "the allowance column is only needed if the policy has allowances" {
 test "if the policy has no allowances, their column may be there but has to be empty" {
   rules = Policy { ..policy.read(policy_text), allowances: Map() }
   expect read(header + "A,1,1,1,1,", rules).size == 1
-  expect read(header + "A,1,1,1,1,small", rules) fails BadSchools { line: 2, .. }
+  expect read(header + "A,1,1,1,1,small", rules) fails BadLine { line: 2, .. }
 }
 
 // Tries the word and an empty name, each with and without a space or an unseen character on either
@@ -178,7 +180,7 @@ test "wherever two quotes are added, the file is refused or has the same schools
   for start in 0..=text.size {
     for end in start..=text.size {
       quoted = "{text[..start]}\"{text[start..end]}\"{text[end..]}"
-      schools = read_example(quoted) catch BadSchools(_) { continue }
+      schools = read_example(quoted) catch BadLine(_) { continue }
       expect schools == intended
     }
   }
@@ -349,7 +351,7 @@ test "no cell that has something in it is ignored" (columns: Few, rows: Few) {
   before = read_example(as_csv(grid))
   edit cells = grid[Sim.below(grid.size)]
   cells[Sim.below(cells.size)] = "9"
-  after = read_example(as_csv(grid)) catch BadSchools(_) { return }
+  after = read_example(as_csv(grid)) catch BadLine(_) { return }
   expect after != before
 }
 
@@ -388,7 +390,7 @@ fn each_sheet() -> Text {
 
 // Returns the schools, or the refusal without its line, which a line break in a cell would move.
 fn outcome(text: Str) -> (List<School>, Text) {
-  (read_example(text), "") catch BadSchools(bad) { ([], bad.message) }
+  (read_example(text), "") catch BadLine(bad) { ([], bad.message) }
 }
 
 // The parameter makes this run many times, each with other padding.
