@@ -1,4 +1,4 @@
-import ./examples { number, over, position }
+import ./examples { number, over, position, two_gainers_and_a_loser }
 import ./model { Answer, Cents, LimitCents, LossCents, ShortCap, Sketch }
 
 fn terms(budget_cents: Int, set_aside_cents: Int = 0) -> Terms {
@@ -14,15 +14,6 @@ fn terms(budget_cents: Int, set_aside_cents: Int = 0) -> Terms {
 fn outcome(positions: [Position], given: Terms) -> Text {
   allocation = allocate(positions, given) catch shortfall { return "{shortfall.cents} cents short" }
   "{allocation.grants} {allocation.reserve_cents} {if allocation.cap is none { "uncapped" } else { "capped" }}"
-}
-
-// The floors are $970, $1,930 and $2,901.
-fn two_gainers_and_a_loser() -> List<Position> {
-  [
-    position("3", last_year: "1000", entitlement: "1600"),
-    position("7", last_year: "2000", entitlement: "3000"),
-    position("10", last_year: "3000.01", entitlement: "2000"),
-  ]
 }
 
 test "the gainers pay for the loser's protection" {
@@ -69,20 +60,9 @@ test "a new school counts toward a shortfall and escapes a cut, and a closed one
   expect outcome(schools[3..], terms(50_000)) == "[500, 0] 0 uncapped"
 }
 
-// Without a limit, these are the schools of `two_gainers_and_a_loser`.
 fn outcome_with_limit(max_grant: Str, budget_cents: Int) -> Text {
   given = Terms { ..terms(budget_cents), max_grant_per_student: number(max_grant) }
-  figures = [("3", "1000", "1600"), ("7", "2000", "3000"), ("10", "3000.01", "2000")]
-  positions = figures.map(
-    ((students, last_year, entitlement)) => Position(
-      examples.school(students, last_year),
-      number(entitlement),
-      given.max_loss_per_student,
-      given.max_grant_per_student,
-    )
-  )
-
-  outcome(positions, given)
+  outcome(two_gainers_and_a_loser(max_grant), given)
 }
 
 test "what a limit holds back goes to capped schools, and only then to the reserve" {

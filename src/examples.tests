@@ -3,7 +3,7 @@
 import sim
 import unicode
 import ./formula { Allowance, School }
-import ./fraction { Fraction }
+import ./fraction { Fraction, Positive }
 import ./numerals
 import ./position { Position }
 
@@ -28,13 +28,29 @@ pub fn school(students: Str, last_year_grant: Str, last_year_students: Str? = no
   }
 }
 
-pub fn position(students: Str, last_year: Str, entitlement: Str, max_loss: Str = "10") -> Position {
-  Position(school(students, last_year), number(entitlement), number(max_loss))
+// Its floor is $10 for each student less than last year's grant.
+pub fn position(
+  students: Str,
+  last_year: Str,
+  entitlement: Str,
+  max_grant: Str? = none,
+) -> Position {
+  per_student: Positive? = if max_grant is some(amount) { number(amount) } else { none }
+  Position(school(students, last_year), number(entitlement), number("10"), per_student)
 }
 
 // A school of 10 students, whose floor is $100 less than last year's grant.
 pub fn with_limit(max_grant: Str, last_year: Str, entitlement: Str) -> Position {
-  Position(school("10", last_year), number(entitlement), number("10"), number(max_grant))
+  position("10", last_year, entitlement, max_grant)
+}
+
+// The floors are $970, $1,930 and $2,901. With no cap or limit, the grants cost $7,501.
+pub fn two_gainers_and_a_loser(max_grant: Str? = none) -> List<Position> {
+  [
+    position("3", last_year: "1000", entitlement: "1600", max_grant),
+    position("7", last_year: "2000", entitlement: "3000", max_grant),
+    position("10", last_year: "3000.01", entitlement: "2000", max_grant),
+  ]
 }
 
 // Returns the characters that have a Unicode property, with a list for each run of them.
