@@ -11,6 +11,7 @@ import random
 import re
 import subprocess
 import time
+from collections import namedtuple
 from decimal import Decimal
 from fractions import Fraction
 
@@ -28,6 +29,7 @@ ALLOWANCES = {
     "small_primary": (Fraction("210345.5"), 15, 300),
     "small_secondary": (Fraction(336552), 100, Fraction("700.5")),
 }
+WEIGHTS = {"primary": 1, "secondary": Fraction("1.2567"), "low_ses": Fraction("0.375")}
 HALF = Fraction(1, 2)
 NUMBER = r"-?\$?\d(?:[\d,]*\d)?(?:\.\d+)?(?:/\d+|…)?"
 REASONS = {
@@ -36,7 +38,7 @@ REASONS = {
     "capped": ("capped", "the capped amount, to the nearest dollar"),
     "cut to floor": ("capped", "the floor, which is above the capped amount"),
     "limited": ("limited", "the limit"),
-    "over limit": ("held at floor", "the floor, which is above the limit"),
+    "held at floor": ("held at floor", "the floor, which is above the limit"),
     "new": ("new", "the entitlement, to the nearest dollar"),
     "closed": ("closed", "as the school has closed"),
 }
@@ -62,56 +64,70 @@ def signed(change):
     return "+#" if change > 0 else "#"
 
 
+def weighted_amount(counts):
+    return BASE * sum(count * weight for count, weight in zip(counts, WEIGHTS.values()))
+
+
+def allowance_at(name, students):
+    if not name:
+        return 0
+    amount, start, end = ALLOWANCES[name]
+    return amount * min(1, max(0, (end - students) / (end - start)))
+
+
+# A row of the schools file, without its name. There's a count for each of WEIGHTS, and
+# earlier_students is None if the file leaves out that column.
+Figures = namedtuple("Figures", "last_year earlier_students counts allowance")
+
+
+def draw_figures(rng, has_two_years):
+    kind = "continuing"
+    if has_two_years:
+        [kind] = rng.choices(["continuing", "new", "closed"], [8, 1, 1])
+
+    primary = Fraction(rng.randint(1, rng.choice([300, 9000])), 10)
+    secondary = Fraction(rng.choice([0, rng.randint(1, 200_000)]), 100)
+    percent = 100
+    if has_two_years:
+        percent = rng.choice([100, rng.randint(90, 110), rng.randint(1, 300)])
+    earlier = (primary + secondary) * percent / 100
+    if kind == "closed":
+        primary = secondary = Fraction(0)
+
+    counts = (primary, secondary, Fraction(rng.randint(0, math.floor(primary + secondary))))
+    allowance = rng.choice(["", *ALLOWANCES])
+
+    # Last year's grant is near what the formula would have given then.
+    if kind == "new":
+        usual = earlier = Fraction(0)
+    elif kind == "closed":
+        usual = BASE * earlier
+    else:
+        usual = weighted_amount(counts) * percent / 100 + allowance_at(allowance, earlier)
+    last_year = Fraction(round(usual * rng.randint(88, 106)), 100)
+    return Figures(last_year, earlier if has_two_years else None, counts, allowance)
+
+
 class School:
-    def __init__(self, rng, has_two_years, max_grant):
-        self.kind = "continuing"
-        if has_two_years:
-            [self.kind] = rng.choices(["continuing", "new", "closed"], [8, 1, 1])
+    """Works out what one school is due, and each line that explains it, from its figures."""
 
-        primary = Fraction(rng.randint(1, rng.choice([300, 9000])), 10)
-        secondary = Fraction(rng.choice([0, rng.randint(1, 200_000)]), 100)
-        self.earlier_students = None
-        if has_two_years:
-            percent = rng.choice([100, rng.randint(90, 110), rng.randint(1, 300)])
-            self.earlier_students = (primary + secondary) * percent / 100
-        if self.kind == "closed":
-            primary = secondary = Fraction(0)
+    def __init__(self, figures, max_grant):
+        self.figures, self.max_grant = figures, max_grant
+        self.last_year, self.earlier_students, self.counts, self.allowance = figures
+        numbers = (self.last_year, self.earlier_students, *self.counts)
+        self.row = ",".join(written(n) for n in numbers if n is not None) + "," + self.allowance
 
+        primary, secondary, _ = self.counts
         self.students = primary + secondary
-        low_ses = rng.randint(0, math.floor(self.students))
-        allowance = rng.choice(["", *ALLOWANCES])
-
-        self.groups = [
-            ("primary", primary, 1),
-            ("secondary", secondary, Fraction("1.2567")),
-            ("low_ses", low_ses, Fraction("0.375")),
-        ]
-        self.allowance = ALLOWANCES.get(allowance)
-        weighted = BASE * sum(count * weight for _, count, weight in self.groups)
-        self.entitlement = weighted + self.allowance_at(self.students)
-
-        # Last year's grant is near what the formula would have given then.
-        usual = self.entitlement
-        if self.kind == "new":
-            usual = self.earlier_students = Fraction(0)
-        elif self.kind == "closed":
-            usual, self.entitlement = BASE * self.earlier_students, 0
-        elif has_two_years:
-            usual = weighted * percent / 100 + self.allowance_at(self.earlier_students)
-        self.last_year = Fraction(round(usual * rng.randint(88, 106)), 100)
+        if self.students == 0:
+            self.kind, self.entitlement = "closed", 0
+        else:
+            self.kind = "new" if self.earlier_students == 0 else "continuing"
+            allowance = allowance_at(self.allowance, self.students)
+            self.entitlement = weighted_amount(self.counts) + allowance
 
         self.find_floor()
-        self.max_grant = max_grant
         self.limit = math.floor(max_grant * self.students) if max_grant else math.inf
-        figures = (self.last_year, self.earlier_students, primary, secondary, Fraction(low_ses))
-        self.figures = (*figures, allowance)
-        self.row = ",".join(written(n) for n in figures if n is not None) + "," + allowance
-
-    def allowance_at(self, students):
-        if not self.allowance:
-            return 0
-        amount, start, end = self.allowance
-        return amount * min(1, max(0, (end - students) / (end - start)))
 
     def find_floor(self):
         if self.kind != "continuing":
@@ -120,7 +136,8 @@ class School:
 
         self.baseline = self.last_year
         if self.earlier_students:
-            old, new = self.allowance_at(self.earlier_students), self.allowance_at(self.students)
+            old = allowance_at(self.allowance, self.earlier_students)
+            new = allowance_at(self.allowance, self.students)
             if self.last_year < old:
                 old = new = 0
             self.unscaled = old, new
@@ -150,7 +167,7 @@ class School:
             return self.kind
         grant, entitlement = self.grant(cap), nearest(self.entitlement)
         if grant >= self.limit and grant < self.grant_without_limit(cap):
-            return "limited" if grant == self.limit else "over limit"
+            return "limited" if grant == self.limit else "held at floor"
         if grant >= entitlement:
             return "protected" if grant > entitlement else "entitled"
         is_capped_amount = grant == nearest(self.baseline + cap * self.students)
@@ -178,12 +195,12 @@ class School:
 
     def lines_of_entitlement(self):
         yield exactly("Entitlement #", self.entitlement)
-        for name, count, weight in self.groups:
+        for (name, weight), count in zip(WEIGHTS.items(), self.counts):
             if count:
                 yield f"{name} # × # × # = #", count, weight, BASE, count * weight * BASE
 
         if self.allowance:
-            amount, start, end = self.allowance
+            amount, start, end = ALLOWANCES[self.allowance]
             if self.students <= start:
                 yield "allowance #, in full up to # students", amount, start
             elif self.students >= end:
@@ -220,7 +237,7 @@ class School:
         if cap is not None and self.kind == "continuing":
             amount = self.baseline + self.students * cap
             yield "Capped amount # + # × # = #", self.baseline, self.students, cap, amount
-        if reason in ("limited", "over limit"):
+        if reason in ("limited", "held at floor"):
             working = (self.students, self.max_grant, self.students * self.max_grant)
             if working[-1] == self.limit:
                 yield "Limit # × # = #", *working
@@ -394,7 +411,7 @@ def audit(schools, budget):
 
 def audit_budgets(count, seed, has_two_years, max_grant):
     rng = random.Random(seed)
-    schools = [School(rng, has_two_years, max_grant) for _ in range(count)]
+    schools = [School(draw_figures(rng, has_two_years), max_grant) for _ in range(count)]
     schools += [school.twin() for school in rng.choices(schools, k=count // 4)]
     least = sum(school.floor for school in schools) + SET_ASIDE
     most = sum(school.grant(None) for school in schools) + SET_ASIDE
@@ -410,7 +427,7 @@ def audit_files(has_two_years, max_grant=None):
     audit_budgets(8000, 0, has_two_years, max_grant)
     unseen = set(REASONS) - reasons_seen
     impossible = set() if has_two_years else {"new", "closed"}
-    impossible |= set() if max_grant else {"limited", "over limit"}
+    impossible |= set() if max_grant else {"limited", "held at floor"}
     assert unseen == impossible, unseen
 
 
