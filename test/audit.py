@@ -294,46 +294,50 @@ def run(schools, budget):
     return ran.returncode, ran.stdout, ran.stderr
 
 
-def audit(schools, budget):
-    code, report, errors = run(schools, budget)
-    if budget < SET_ASIDE:  # This is a cent too little when every school has closed.
-        refusal = "school-funding: policy.json: the reserve is more than the budget\n"
-        assert (code, report, errors) == (2, "", refusal)
-        return
+class Report:
+    """A printed report: the paragraphs of its summary, and then a section for each school."""
 
-    assert errors == "", errors
-    paragraphs = report.split("\n\n")
-    summary, sections = paragraphs[: -len(schools)], paragraphs[-len(schools) :]
-    counted = "# school" if len(schools) == 1 else "# schools"
-    spendable = budget - SET_ASIDE
+    def __init__(self, text, school_count):
+        self.text = text
+        paragraphs = text.split("\n\n")
+        self.summary, self.sections = paragraphs[:-school_count], paragraphs[-school_count:]
+        self.grants = self.numbers(r"School \d+: (\S+), .*")
+        self.cap_texts = self.found(r"Cap on gains: (\S+) per student")
+        self.cap = number(self.cap_texts[0]) if self.cap_texts else None
 
-    def found(pattern):
-        return re.findall(f"^{pattern}$", report, re.MULTILINE)
+    def found(self, pattern):
+        return re.findall(f"^{pattern}$", self.text, re.MULTILINE)
 
-    def cost(cap):
-        return sum(school.grant(cap) for school in schools)
+    def numbers(self, pattern):
+        return list(map(number, self.found(pattern)))
 
-    entitlements = [school.entitlement for school in schools if school.kind != "closed"]
-    assert list(map(number, found("  Entitlement +(.*)"))) == entitlements
-    grants = list(map(number, found(r"School \d+: (\S+), .*")))
+
+def counted(schools):
+    return "# school" if len(schools) == 1 else "# schools"
+
+
+def cost(schools, cap):
+    return sum(school.grant(cap) for school in schools)
+
+
+def check_shortfall(report, schools, budget):
     floors = sum(school.floor for school in schools)
-    if floors > spendable:
-        assert code == 1 and grants == []
-        assert list(map(number, found("Shortfall +(.*)"))) == [floors - spendable]
-        [_, accounts] = summary
-        check(accounts, [
-            (f"Floors of {counted} #", len(schools), floors),
-            ("Reserve set aside #", SET_ASIDE),
-            ("Budget #", budget),
-            ("Shortfall #", floors - spendable),
-        ])
-        for at, school in enumerate(schools):
-            check(sections[at], school.lines_of_floor(at))
-        return
+    shortfall = floors + SET_ASIDE - budget
+    assert report.grants == []
+    assert report.numbers("Shortfall +(.*)") == [shortfall]
+    [_, accounts] = report.summary
+    check(accounts, [
+        (f"Floors of {counted(schools)} #", len(schools), floors),
+        ("Reserve set aside #", SET_ASIDE),
+        ("Budget #", budget),
+        ("Shortfall #", shortfall),
+    ])
+    for at, school in enumerate(schools):
+        check(report.sections[at], school.lines_of_floor(at))
 
-    assert code == 0
-    [reserve] = map(number, found("Reserve +(.*)"))
-    assert sum(grants) + reserve == budget and reserve >= SET_ASIDE
+
+def check_grants(grants, schools):
+    """These are the promises to each school, which hold whatever the cap."""
     by_figures = {}
     for school, grant in zip(schools, grants):
         if school.kind == "continuing":
@@ -343,70 +347,117 @@ def audit(schools, budget):
         assert grant <= school.limit or grant == school.floor
         assert by_figures.setdefault(school.figures, grant) == grant
 
-    [accounts, _, transfers, rule] = summary
+
+def check_accounts(accounts, report, schools, budget):
+    spent = sum(report.grants)
+    [reserve] = report.numbers("Reserve +(.*)")
+    assert spent + reserve == budget and reserve >= SET_ASIDE
     check(accounts, [
         ("Budget #", budget),
-        (f"Grants to {counted} #", len(schools), sum(grants)),
+        (f"Grants to {counted(schools)} #", len(schools), spent),
         ("Reserve #", reserve),
         ("set aside #", SET_ASIDE),
-        ("unspent #", spendable - sum(grants)),
+        ("unspent #", budget - SET_ASIDE - spent),
     ])
 
-    cap_texts = found(r"Cap on gains: (\S+) per student")
-    cap = number(cap_texts[0]) if cap_texts else None
-    excesses, held_back, at_floor = [], [], []
-    for school, grant in zip(schools, grants):
-        if grant == school.limit < school.grant_without_limit(cap):
-            held_back.append(nearest(school.entitlement) - grant)
-        elif school.floor > school.limit and grant < school.grant_without_limit(cap):
-            at_floor.append(nearest(school.entitlement) - grant)
-        else:
-            assert grant == school.grant_without_limit(cap)
-            excesses.append(grant - nearest(school.entitlement))
 
-    limited = ("Limited # # below entitlement", len(held_back), sum(held_back))
-    held = ("Held at floor # # below entitlement", len(at_floor), sum(at_floor))
+def check_transfers(transfers, report, schools):
+    """This sorts the schools by their printed grants, as a check on School.reason too."""
+    excesses, limited, at_floor = [], [], []
+    for school, grant in zip(schools, report.grants):
+        usual, entitlement = school.grant_without_limit(report.cap), nearest(school.entitlement)
+        if grant == school.limit < usual:
+            limited.append(entitlement - grant)
+        elif school.floor > school.limit and grant < usual:
+            at_floor.append(entitlement - grant)
+        else:
+            assert grant == usual
+            excesses.append(grant - entitlement)
+
+    def if_any(words, count, *dollars):
+        return [(words, count, *dollars)] if count > 0 else []
+
     above, below = [e for e in excesses if e > 0], [-e for e in excesses if e < 0]
     new, closed = (sum(school.kind == kind for school in schools) for kind in ("new", "closed"))
     check(transfers, [
         ("Protected # # above entitlement", len(above), sum(above)),
         ("Capped # # below entitlement", len(below), sum(below)),
-        *([limited] if held_back else []),
-        *([held] if at_floor else []),
+        *if_any("Limited # # below entitlement", len(limited), sum(limited)),
+        *if_any("Held at floor # # below entitlement", len(at_floor), sum(at_floor)),
         ("At entitlement #", excesses.count(0) - new - closed),
-        *(row for row in [("New #", new), ("Closed #", closed)] if row[1] > 0),
+        *if_any("New #", new),
+        *if_any("Closed #", closed),
     ])
 
-    max_grant = schools[0].max_grant
-    third_line = ("A limited school gets # per student instead, rounded down.", max_grant)
-    fourth_line = ("A school that is held at floor gets its floor, as that is above its limit.",)
-    check("\n".join(rule.splitlines()[2:]), [
-        *([third_line] if max_grant else []),
-        *([fourth_line] if at_floor else []),
-    ])
 
-    assert bool(found("The cap is below zero.*")) == (cap is not None and cap < 0)
-    for at, school in enumerate(schools):
-        check(sections[at], school.lines_of_grant(at, cap))
+def check_rule(rule, schools, cap):
+    """Checks the lines about limits, which follow the two that every report has."""
+    lines = []
+    if max_grant := schools[0].max_grant:
+        lines.append(("A limited school gets # per student instead, rounded down.", max_grant))
+    if any(school.reason(cap) == "held at floor" for school in schools):
+        words = "A school that is held at floor gets its floor, as that is above its limit."
+        lines.append((words,))
+    check("\n".join(rule.splitlines()[2:]), lines)
 
-    if cost(None) <= spendable:
-        why = " is needed" if max_grant else ", as the budget pays for every entitlement and floor"
-        assert found("Cap on gains: none(.*)") == [why]
-        assert grants == [school.grant(None) for school in schools]
-        return
 
-    [cap_text] = cap_texts
-    [places] = map(int, found("Decimals needed to publish it: (.*)"))
+def check_no_cap(report, schools):
+    why = ", as the budget pays for every entitlement and floor"
+    assert report.found("Cap on gains: none(.*)") == [" is needed" if schools[0].max_grant else why]
+    assert report.grants == [school.grant(None) for school in schools]
+
+
+def check_cap(report, schools, spendable):
+    cap, spent = report.cap, sum(report.grants)
+    [cap_text] = report.cap_texts
+    [places] = map(int, report.found("Decimals needed to publish it: (.*)"))
     assert len(cap_text.partition(".")[2]) == places
-    assert grants == [school.grant(cap) for school in schools]
+    assert report.grants == [school.grant(cap) for school in schools]
 
-    [threshold] = map(number, found(r"The grants would overspend from a cap of (.*)\."))
-    assert cost(threshold) > spendable and cost(threshold - Fraction(1, 10**40)) == sum(grants)
-    assert cost(cap + Fraction(1, 10**places)) > spendable
+    [threshold] = report.numbers(r"The grants would overspend from a cap of (.*)\.")
+    assert cost(schools, threshold) > spendable
+    assert cost(schools, threshold - Fraction(1, 10**40)) == spent
+    assert cost(schools, cap + Fraction(1, 10**places)) > spendable
     if places > 0:
         scale = 10 ** (places - 1)
         for shorter in (math.floor(cap * scale), math.ceil(cap * scale)):
-            assert cost(Fraction(shorter, scale)) != sum(grants)
+            assert cost(schools, Fraction(shorter, scale)) != spent
+
+
+def check_allocation(report, schools, budget):
+    [accounts, _, transfers, rule] = report.summary
+    cap, spendable = report.cap, budget - SET_ASIDE
+    check_grants(report.grants, schools)
+    check_accounts(accounts, report, schools, budget)
+    check_transfers(transfers, report, schools)
+    check_rule(rule, schools, cap)
+    for at, school in enumerate(schools):
+        check(report.sections[at], school.lines_of_grant(at, cap))
+
+    assert bool(report.found("The cap is below zero.*")) == (cap is not None and cap < 0)
+    if cost(schools, None) <= spendable:
+        check_no_cap(report, schools)
+    else:
+        check_cap(report, schools, spendable)
+
+
+def audit(schools, budget):
+    code, printed, errors = run(schools, budget)
+    if budget < SET_ASIDE:  # This is a cent too little when every school has closed.
+        refusal = "school-funding: policy.json: the reserve is more than the budget\n"
+        assert (code, printed, errors) == (2, "", refusal)
+        return
+
+    assert errors == "", errors
+    report = Report(printed, len(schools))
+    entitlements = [school.entitlement for school in schools if school.kind != "closed"]
+    assert report.numbers("  Entitlement +(.*)") == entitlements
+    if sum(school.floor for school in schools) > budget - SET_ASIDE:
+        assert code == 1
+        check_shortfall(report, schools, budget)
+    else:
+        assert code == 0
+        check_allocation(report, schools, budget)
 
 
 def audit_budgets(count, seed, has_two_years, max_grant):
@@ -414,7 +465,7 @@ def audit_budgets(count, seed, has_two_years, max_grant):
     schools = [School(draw_figures(rng, has_two_years), max_grant) for _ in range(count)]
     schools += [school.twin() for school in rng.choices(schools, k=count // 4)]
     least = sum(school.floor for school in schools) + SET_ASIDE
-    most = sum(school.grant(None) for school in schools) + SET_ASIDE
+    most = cost(schools, None) + SET_ASIDE
     between = least + Fraction(rng.randint(0, int(most - least) * 100), 100)
     cent = Fraction(1, 100)
     for budget in (least - cent, least, between, most - cent, most):
