@@ -11,7 +11,7 @@ import ./heading { Heading }
 import ./numerals { dollars, exact_dollars, readable, whole_dollars }
 import ./position { Position }
 import ./publish { PublishedCap }
-import ./ratio { whole }
+import ./ratio { Ratio, whole }
 
 // What the Grant row says that the grant is.
 table Reason    | words: Str {
@@ -25,19 +25,15 @@ table Reason    | words: Str {
 }
 
 // Says that the grant is what the school is due, under the cap if there is one.
-spec fn is_due(grant: Integer, position: Position, cap: PublishedCap?) -> Bool {
+spec fn is_due(grant: Integer, position: Position, cap: Ratio?) -> Bool {
   grant.value()
-    == if cap is some(chosen) {
-      position.due_under(chosen.value())
-    } else {
-      position.due_uncapped()
-    }
+    == if cap is some(common) { position.due_under(common) } else { position.due_uncapped() }
 }
 
-fn reason_for(heading: Heading, grant: Integer, position: Position, cap: PublishedCap?) -> Reason {
+fn reason_for(heading: Heading, grant: Integer, position: Position, cap: Fraction?) -> Reason {
   spec paid = grant.value()
   spec entitlement = position.entitlement.value()
-  proved require is_due(grant, position, cap), heading.fits(position, paid, cap?.value())
+  proved require is_due(grant, position, cap?.value()), heading.fits(position, paid, cap?.value())
 
   // The reason's words are true of the grant.
   claim match result {
@@ -74,7 +70,7 @@ fn reason_for(heading: Heading, grant: Integer, position: Position, cap: Publish
     :limited => :limited
     :held_at_floor => :held_at_floor
     :capped => {
-      common = cap?.per_student() else panic("only a cap or a limit holds a school back")
+      common = cap else panic("only a cap or a limit holds a school back")
       if grant.compare(position.capped_amount(common).nearest()) > 0 {
         :cut_to_floor
       } else {
@@ -91,7 +87,7 @@ pub fn of_grant(
   cap: PublishedCap?,
   grant: Integer,
 ) -> Text {
-  proved require terms.puts(school, position), is_due(grant, position, cap)
+  proved require terms.puts(school, position), is_due(grant, position, cap?.value())
 
   // The title and the row for the grant give the amount, with the heading and the reason that are
   // proved of it.
@@ -99,17 +95,18 @@ pub fn of_grant(
     any reason_for(heading, grant_, position_, cap_) returned reason {
       grant_ == grant
         and position_ == position
-        and cap_ == cap
+        and cap_?.value() == cap?.value()
         and title == "{school.name}: {whole_dollars(grant)}, {heading.label}"
         and any row in rows { row == ["Grant", "{whole_dollars(grant)}, {reason.words}"] }
     }
   }
 
-  heading = Heading.of(grant, position, cap?.per_student())
-  reason = reason_for(heading, grant, position, cap)
+  per_student = cap?.per_student()
+  heading = Heading.of(grant, position, per_student)
+  reason = reason_for(heading, grant, position, per_student)
   var rows = rows_up_to_floor(school, position, terms)
-  if position.kind is :continuing and cap is some(chosen) {
-    amount = position.capped_amount(chosen.per_student())
+  if position.kind is :continuing and cap is some(chosen) and per_student is some(common) {
+    amount = position.capped_amount(common)
     rows.push([
       "Capped amount",
       "{dollars(position.baseline)} + {readable(school.students)} × {chosen} = {dollars(amount)}",
