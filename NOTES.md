@@ -13,16 +13,14 @@
 9. Whenever grants are made, a new school gets its entitlement to the nearest dollar, and a closed school gets nothing.
 10. A change in enrollment alone is neither a gain nor a loss. If a continuing school got exactly what this formula gives for last year's students, and all its counts have changed in the same proportion, its baseline is exactly its entitlement.
 11. In a file with `last_year_students`, an open school had a grant last year just if it had students then. Unless that gets the file refused, adding the column with every school's students unchanged changes no grant, cap or shortfall.
-12. A school's heading names what held it below its entitlement, and changes no grant, cap or reserve. If it would have got more without its limit, under the published cap if there is one, it's limited when it gets exactly its limit, and held at floor when its floor is above its limit. Otherwise it's capped, and then there is a cap.
+12. A school is only headed limited, held at floor or capped if it gets less than its entitlement, and the heading names the cause. If it would have got more without its limit, under the published cap if there is one, it's limited when it gets exactly its limit, and held at floor when its floor is above its limit. Otherwise it's capped, and then there is a cap. A heading changes no grant, cap or reserve.
 13. Blank rows and columns never change a report. Nor do spaces and unseen characters around a cell's text, or unseen characters and repeated spaces in a school's name, and they never get a repeated school or a total funded.
 14. No cell that has something in it is silently ignored.
 
 ## Other rules
 
-The cap and the report:
+The report:
 
-- "Per student" always counts this year's students.
-- If the budget covers the floors but not a cap of zero, the cap goes below zero, and becomes a common cut per student that stops at each school's floor.
 - A file with no schools puts the whole budget in the reserve.
 - Schools are explained in the order of the file, and groups with no students are left out. With a shortfall, each is explained as far as its floor.
 - The two parts of a "Change" are exact, and are cut off with "…" if their decimals never end. So as printed, their sum may be a cent off the whole.
@@ -30,7 +28,7 @@ The cap and the report:
 Both files:
 
 - They have to be UTF-8.
-- A number may have any number of decimals, so that nothing is rounded. The search slows down as counts get longer or tinier: among 10,000 schools, one whose students have 300 zeros after the point makes it take over a minute.
+- A number may have any number of decimals, so that nothing is rounded.
 - A policy field or a column that isn't known is refused, since it may be a misspelling or students who would go unfunded.
 
 The policy:
@@ -51,7 +49,6 @@ The sheet:
 A school:
 
 - It needs a name that isn't blank. A zero-width space is an unseen character, so it doesn't separate the name's words.
-- If real schools share a name, the analyst adds a town or a number to each.
 - An empty cell isn't taken for 0.
 - A school with no students is refused, whatever its last year's grant, unless the file says that it had some last year.
 - A loading can't count more students than the school has, so both have to be in one unit, such as full-time equivalents.

@@ -1,12 +1,22 @@
 # School Funding Transition Scaler
 
-Fits a new school funding formula to a fixed budget. It protects each school from a sharp loss, and
-finds the common cap on gains that pays for that protection.
+This command is for an analyst who has to move schools onto a new funding formula, within a fixed
+budget. It works out what the formula gives each school, which is its *entitlement*, and protects each
+from a sharp loss with a *floor*. It then finds the one *cap* on gains, in dollars per student, that
+pays for that protection. Its report gives every grant in whole dollars, with the working.
+
+Read [the warnings](#warnings) before you rely on a report. The main rules about money are
+[proved](#whats-proved), and the rest is [only tested](#whats-only-tested).
+
+## Running it
+
+Build the program, and give it a policy and a file of schools. From the top of this project, run:
 
     stet build
     tmp/main examples/policy.json examples/schools.csv
 
-The report states the reserve and the cap, and then explains each school:
+The report states the reserve and the cap, and then explains each school. It begins like this, and
+goes on to the other five schools:
 
     Budget               $22,400,000
     Grants to 6 schools  $22,350,000
@@ -16,7 +26,15 @@ The report states the reserve and the cap, and then explains each school:
 
     Cap on gains: $237.3627 per student
     Decimals needed to publish it: 4
-    ...
+    The grants would overspend from a cap of $237.3627573… (exactly 760985/3206).
+
+    Protected       1  $391,400 above entitlement
+    Capped          4  $680,736 below entitlement
+    At entitlement  1
+
+    A school gets its entitlement, or its capped amount if that is less, to the
+    nearest dollar (a half goes up). It gets its floor if that is more.
+
     Banksia Primary: $1,228,578, capped
       Students       120.4
       Entitlement    $1,269,926.31… (exactly 24128600/19)
@@ -30,12 +48,58 @@ The report states the reserve and the cap, and then explains each school:
       Grant          $1,228,578, the capped amount, to the nearest dollar
       Change         +$28,578
 
-It exits with 0 if it made the grants, 1 if it reported a shortfall, 2 for bad input, and 3 if the
-report couldn't be written. If a pipe's reader stops early, as with `| head`, SIGPIPE ends it quietly,
-which a shell shows as 141.
+If the budget can't pay for the floors, no grants are made, and the report gives the exact shortfall.
 
-10,000 schools take about a second, with or without last year's students or a limit. Long decimals
-are slower: with 26 columns of counts that have 15 decimals each, they take about four times as long.
+The command exits with 0 if it made the grants, 1 if it reported a shortfall, 2 for bad input, and 3
+if the report couldn't be written. If a pipe's reader stops early, as with `| head`, SIGPIPE ends it
+quietly, which a shell shows as 141.
+
+## Warnings
+
+### Mistakes that aren't caught
+
+- **Nothing checks that the figures are plausible, or that the file is whole.** A mistyped count or an
+  empty allowance cell can move money with no warning. Without its last row, the example leaves
+  $3,074,064 unspent.
+- **Remove any row of totals first.** One whose name ends in the word "total", "totals" or "subtotal"
+  is refused, but a total under any other name, such as "All schools" or "Total:", is taken for a
+  school.
+- **A school that's listed twice under different spellings is funded twice.** Only differences in
+  case, in spacing and in unseen characters are ignored.
+- **Keep a renamed school in one row,** under its new name, with last year's grant and students. Give
+  merged schools one row too, with last year's grants added up, and last year's students as well. The
+  file can't show that a closed row and a new one are the same school, so a school that's entered that
+  way loses its floor, or escapes the cap, with no warning.
+
+### Results that may surprise you
+
+- **A cap below zero also cuts schools that are entitled to a rise.** The cap goes below zero if the
+  budget covers the floors but not a cap of zero. It's then a common cut for each student, which stops
+  at each school's floor.
+- **A school can get more than `max_grant_per_student`,** since a
+  [limit](#limiting-grants-per-student) never takes a school below its floor.
+- **Without `last_year_students`, growth in enrollment counts as a gain,** so the money for a school's
+  extra students is capped too, and a school that has shrunk is still protected. A new school with 0
+  for last year's grant has its whole grant capped, so give it a notional grant for last year.
+- **With `last_year_students`, growth can lower the [baseline](#following-enrollment)** of a school
+  whose grant was mostly allowance, and its floor and capped amount start from there. With the
+  example's primary allowance, $155,000 for 15 students becomes about $152,105 for 30, and $150,000
+  for 15 becomes $0 for 300.
+- **That baseline jumps where last year's grant meets the old allowance.** Take a school with a
+  $150,000 allowance that grows from 10 students to 12. A grant of $149,999.99 is scaled whole, to a
+  baseline of about $180,000. A grant of $150,000 is all allowance, and its baseline stays at
+  $150,000. So a cent more last year lowers this school's floor and capped amount by about $30,000,
+  and for a school that has shrunk, it can raise them. Check any school whose grant was near its
+  allowance.
+
+### Files that are refused or slow
+
+- **A space outside a cell's quotes is refused,** as in `"Mulga, Creek" ,297000`. So are lines that
+  end in CR alone, so save the file with LF or CR LF.
+- **Long decimals are slow.** 10,000 schools usually take about a second, but with 26 columns of 15
+  decimals they took from 3 to 32 seconds. It's slowest with many enrollment columns and
+  `last_year_students`. Tiny counts are slow too: among 10,000 schools, one whose students have 300
+  zeros after the point makes it take over a minute.
 
 ## The inputs
 
@@ -57,14 +121,8 @@ The policy is JSON, as in [examples/policy.json](examples/policy.json):
 The schools are CSV, as in [examples/schools.csv](examples/schools.csv). The columns are `school`,
 `last_year_grant`, and one for each weight, which counts its students. If the policy has allowances,
 the column `allowance` names the school's, or is empty. The column `last_year_students` is optional,
-and is [explained below](#following-enrollment).
-
-In a file without that column, the floor and the cap apply to a school's whole grant. Beware of two
-results:
-
-- **Growth in enrollment counts as a gain,** so the money for a school's extra students is capped too.
-- **A new school with 0 for last year's grant has its whole grant capped.** Give it a notional grant
-  for last year.
+and is [explained below](#following-enrollment). Without it, the floor and the cap apply to a school's
+whole grant.
 
 Spaces and unseen characters are dropped from both ends of every cell, including the header's, and a
 cell with nothing else is blank. An unseen character is one that Unicode calls default-ignorable, such
@@ -78,15 +136,16 @@ counting the blank ones. A message's line number is the line in the file, counti
 
 Inside a school's name, unseen characters are dropped too, and then each run of spaces of any kind,
 tabs or line breaks becomes one plain space. That's the name that's compared, checked as a total and
-printed. A name that's already in the file is refused, whatever its case. **Other look-alikes, such as
-misspellings, are different schools,** and each is funded.
+printed. A name that's already in the file is refused, whatever its case. If real schools share a
+name, add a town or a number to each.
 
 A row is refused as a total if the last word of its name is "total", "totals" or "subtotal", in any
 case, with spaces separating words. So "Grand Total" is refused, while "Total Learning College" and
-"Teetotal" are schools. **A total under any other name, such as "All schools" or "Total:", is still
-taken for a school,** so remove it first.
+"Teetotal" are schools.
 
 ## How a grant is worked out
+
+Each grant comes from these amounts, in which "students" means this year's:
 
     entitlement    base × each weight × its students, added up, plus the allowance
     baseline       last year's grant, adjusted for enrollment if the file has last_year_students
@@ -121,7 +180,7 @@ Entitlements don't change. The cap is solved with the limits in place, so the mo
 back goes to capped schools, or to the reserve if no cap is needed. The summary counts limited
 schools, and their dollars below entitlement, under "Limited" and not "Capped".
 
-**A limit never takes a school below its floor,** so it can't reduce a shortfall, and some schools
+A limit never takes a school below its floor, so it can't reduce a shortfall, and some schools
 may still get more than the amount for each student. None of these is called limited:
 
 - A school whose floor is above its limit gets its floor. If it would have got more without the limit,
@@ -158,12 +217,6 @@ year's grant is less than the old one. The report shows the working, and splits 
     Grant          $247,200, the entitlement, to the nearest dollar
     Change         -$49,800: -$49,000 for enrollment, -$800 for the transition
 
-**Beware that the baseline jumps where last year's grant meets the old allowance.** Take a school
-with a $150,000 allowance that grows from 10 students to 12. A grant of $149,999.99 is scaled whole,
-to a baseline of about $180,000. A grant of $150,000 is all allowance, and its baseline stays at
-$150,000. So a cent more last year lowers this school's floor and capped amount by about $30,000, and
-for a school that has shrunk, it can raise them. Check any school whose grant was near its allowance.
-
 **A new school,** such as Acacia Rise, had no students last year. Its floor and its grant are its
 entitlement to the nearest dollar, so no cap or limit touches it, and it counts toward a shortfall.
 It's refused unless its last year's grant is 0, since a mistyped count would strip a school of its
@@ -171,11 +224,6 @@ protection.
 
 **A closed school,** such as Quandong Siding, has no students this year. It gets $0, even if it names
 an allowance. If it had no students last year too, it's refused.
-
-**Keep a renamed school in one row,** under its new name, with last year's grant and students. **Give
-merged schools one row,** with last year's grants added up, and last year's students too. The file
-can't show that a closed row and a new one are the same school, so a school that's entered that way
-loses its floor, or escapes the cap, with no warning.
 
 The rows above are from [examples/two-years](examples/two-years), which has the policy, the schools and
 the whole report.
@@ -186,7 +234,7 @@ These hold for any policy and schools. The proofs start from the policy's fields
 school's row, and end at the amounts that the report is given to print. What comes before and after is
 [only tested](#whats-only-tested).
 
-Reading:
+These are proved of reading the files:
 
 - A number is read as exactly what its digits say, so 120.4 and 120.40 are equal.
 - A school's counts, last year's grant and students, and allowance come from the columns with those
@@ -200,7 +248,7 @@ Reading:
 - No two schools have the same name, ignoring capitals, once the names have been tidied. Tidying
   their spaces and unseen characters is only tested.
 
-The grants:
+These are proved of the grants:
 
 - An entitlement and a baseline are exactly what the formulas above give, and no entitlement is
   negative. An allowance follows its taper, and stays between nothing and its full amount.
@@ -214,7 +262,7 @@ The grants:
 - There's a shortfall if, and only if, the floors and the policy's reserve come to more than the
   budget. It's exactly the difference.
 
-Limits:
+These are proved of limits:
 
 - A school that would get more than its limit gets the limit, or its floor if that's more. Any other
   gets just what it would without a limit, under the same cap. Without `max_grant_per_student`, no
@@ -223,7 +271,7 @@ Limits:
   A floor can be far above the limit, and a new school's floor is its whole entitlement.
 - Money that a limit holds back never goes to the reserve while a higher cap could spend it.
 
-Enrollment:
+These are proved of changes in enrollment:
 
 - If a continuing school got exactly what this formula gives for last year's students, unrounded, and
   all its counts have changed in the same proportion, its baseline is exactly its entitlement.
@@ -233,7 +281,7 @@ Enrollment:
   shortfall. This is proved of the schools once they're read. That adding the column leaves the rest
   of the file's reading alone, unless a last year's grant is 0, is only tested.
 
-The cap:
+These are proved of the cap:
 
 - There's a cap only if one is needed, and every grant follows from it by
   [the rule above](#how-a-grant-is-worked-out).
@@ -241,7 +289,7 @@ The cap:
   If several equally short caps give them, the highest is published.
 - While there's a cap, less than a dollar for each school is left unspent, beyond the policy's reserve.
 
-The report:
+These are proved of the report:
 
 - If there are grants, one explanation is made for each school, from its own grant and the published
   cap. Its heading and its Grant row show that grant.
@@ -255,8 +303,9 @@ The report:
   - "capped" if it gets less than its entitlement and is neither of those. Then there is a cap, and
     under that cap it would get the same without its limit.
   - "new" or "closed" if it is, and otherwise "at entitlement".
-- The counts and the totals above and below entitlement are right, and account for the whole
-  difference between the grants and the rounded entitlements.
+- The summary counts each school once, under that heading. Each heading's dollars above or below
+  entitlement are right, and together they account for the whole difference between the grants and the
+  rounded entitlements.
 
 Whatever text the two files hold, reading it and making the report come to an end without a crash.
 That includes both searches for the cap. It assumes that there's enough memory and stack, and it
@@ -269,6 +318,8 @@ isn't proved. The program would stop if that gave 0. This is the one exception t
 and no grant depends on it.
 
 ## What's only tested
+
+These parts have tests, but no proof:
 
 - Which JSON field becomes which part of the policy, how the CSV is split into cells, which rows are
   skipped as blank, that blank margins change nothing, which names are totals, and which files are
